@@ -1,0 +1,3 @@
+module loopflow
+
+go 1.23

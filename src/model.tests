@@ -1,0 +1,113 @@
+// These tests call the real Go model, in its sandbox.
+
+fn steady_at(limbs: Limbs, stage: F64) -> Steady {
+  :ok(steady) = limbs.steady(stage) else panic("the model didn't answer")
+  steady
+}
+
+// Returns why the model refuses a file, or none if it fits it.
+fn refusal(file: Str) -> Text? {
+  _ = Limbs.fit(file) catch e { return e.message }
+  none
+}
+
+const rising = "rising,1,12,0.5\nrising,3,120,0.5\n"
+const falling = "falling,1,8,-0.5\nfalling,3,80,-0.5\n"
+
+test "the limbs of a known river give back its steady rating" {
+  // This river's steady flow is 10 * stage^1.7, and its k is 0.4. Its limbs have different stages.
+  var file = ""
+  for step in 2..=16 {
+    (limb, rate) = if step % 2 == 0 { ("rising", 0.6) } else { ("falling", -0.25) }
+    stage = F64(step) / 2.0
+    file.add("{limb},{stage},{10.0 * stage.pow(1.7) * (1.0 + 0.4 * rate).sqrt()},{rate}\n")
+  }
+
+  limbs = Limbs.fit(file)
+  expect limbs.stage_range() == StageRange { lowest: 1.5, highest: 7.5 }
+  for tenths in 15..=75 {
+    stage = F64(tenths) / 10.0
+    steady = steady_at(limbs, stage)
+    expect (steady.flow / (10.0 * stage.pow(1.7))).is_near(1.0, 0.005)
+    expect steady.sensitivity.is_near(0.4, 0.02)
+  }
+}
+
+test "a stage's own rates give back both of its listed flows" {
+  steady = steady_at(Limbs.fit(rising + "falling,1,9,-0.2\nfalling,3,80,-0.1"), 3.0)
+  expect (steady.flow * (1.0 + steady.sensitivity * 0.5).sqrt()).is_near(120.0, 1e-9)
+  expect (steady.flow * (1.0 - steady.sensitivity * 0.1).sqrt()).is_near(80.0, 1e-9)
+}
+
+test "there's no loop where the limbs meet or cross" {
+  limbs = Limbs.fit("rising,0,0,1\nrising,4,40,1\nfalling,0,0,-1\nfalling,2,22,-1\nfalling,4,30,-1")
+  expect steady_at(limbs, 0.0) == Steady { flow: 0.0, sensitivity: 0.0 }
+  expect steady_at(limbs, 2.0) == Steady { flow: 21.0, sensitivity: 0.0 }
+}
+
+test "a header, comments, spaces, CR LF and the order of the lines change nothing" {
+  tidy = Limbs.fit(rising + falling)
+  untidy = Limbs.fit(concat([
+    [0xef, 0xbb, 0xbf],
+    "limb,stage,flow,rate\r\n# 1998\r\n\r\nfalling, 3, 80, -0.5\r\nrising,3,120,0.5\r\n",
+    "falling,1,8,-0.5\r\nrising,1,12,0.5",
+  ]))
+  expect steady_at(untidy, 1.7) == steady_at(tidy, 1.7)
+}
+
+table BadLine | line: Str          | message: Str {
+  short       | "rising,2,50"      | "expected limb,stage,flow,rate"
+  limb        | "level,2,50,1"     | "the limb has to be rising or falling"
+  stage       | "rising,two,50,1"  | "the stage isn't a number"
+  nan         | "rising,2,NaN,1"   | "the flow isn't a number"
+  infinite    | "rising,2,50,Inf"  | "the rate isn't a number"
+  negative    | "rising,2,-1,1"    | "the flow is negative"
+  minus_zero  | "rising,2,-0,1"    | "the flow is negative"
+  not_rising  | "rising,2,50,0"    | "the rate has to be above 0 on the rising limb"
+  not_falling | "falling,2,50,0.1" | "the rate has to be below 0 on the falling limb"
+  repeated    | "rising,3,121,1"   | "the rising limb already has this stage"
+}
+
+test "a bad line is refused by its number" {
+  bad = each(BadLine.all)
+  expect refusal(rising + falling + bad.line) == "line 5: {bad.message}"
+}
+
+test "a file that isn't a loop is refused" {
+  expect refusal("") == "the rising limb needs at least two points"
+  expect refusal(rising + "falling,1,8,-1") == "the falling limb needs at least two points"
+  expect refusal(rising + "falling,3,8,-1\nfalling,4,9,-1")
+    == "the limbs have no range of stages in common"
+  expect refusal(rising + "falling,1,8,-1\nfalling,3,121,-1")
+    == "line 4: the falling limb carries more than the rising one"
+  expect refusal("rising,1,12,1\nrising,1.5,1.7e308,1\n" + falling)
+    == "line 1: the numbers here are too extreme to fit"
+}
+
+type Step { rise: u8, falling_flow: u16, extra_flow: u8, rising_rate: u8, falling_rate: u8 }
+
+test "however jagged a rating is, a steady flow is within the flows listed around it" (
+  first: Step,
+  second: Step,
+  rest: List<Step>,
+  part: u8,
+) {
+  steps: List<Step> = [first, second] + rest
+  var file = "", stages = List<F64>(), stage = -1.0
+  for step in steps {
+    stage += F64(Int(step.rise) + 1) / 64.0
+    stages.push(stage)
+    file.add(
+      "rising,{stage},{Int(step.falling_flow) + step.extra_flow},{Int(step.rising_rate) + 1}\n"
+    )
+    file.add("falling,{stage},{step.falling_flow},-{Int(step.falling_rate) + 1}\n")
+  }
+
+  limbs = Limbs.fit(file)
+  for i in 1..steps.size {
+    around = [steps[i - 1], steps[i]]
+    flow = steady_at(limbs, stages[i - 1] + (stages[i] - stages[i - 1]) * F64(part) / 256.0).flow
+    expect around.any(step => flow >= F64(step.falling_flow) - 1e-9)
+    expect around.any(step => flow <= F64(Int(step.falling_flow) + step.extra_flow) + 1e-9)
+  }
+}
