@@ -1,0 +1,54 @@
+// Turns a reading into a row of the record. Nothing here uses a port.
+import ./model { StageRange, Steady }
+import ./reading { Reading }
+
+// What stays the same for a whole flood.
+pub data Station { gap_limit: Duration, range: StageRange }
+
+pub data Row { reading: Reading, outcome: Outcome }
+
+// Flows are in cubic meters a second, and rates in meters an hour.
+pub type Outcome =
+  | corrected(flow: F64, Correction)
+  | uncorrected(flow: F64, Uncorrected)
+  | no_flow(NoFlow)
+
+pub data Correction { steady_flow: F64, rate: F64, factor: F64 }
+
+pub type Uncorrected = first_reading | after_gap | after_out_of_range | too_fast(rate: F64)
+pub type NoFlow = out_of_range | model_failed
+
+pub fn Station.covers(self, stage: F64) -> Bool { @range.lowest <= stage <= @range.highest }
+
+// `previous` is the reading just before this one. `steady` is the model's answer for this stage, or
+// none if it gave none.
+pub fn Station.convert(self, previous: Reading?, reading: Reading, steady: Steady?) -> Outcome {
+  require if previous is some(earlier) { earlier.time < reading.time }
+
+  if not @covers(reading.stage) { return :no_flow(:out_of_range) }
+  answer = steady else return :no_flow(:model_failed)
+  before = previous else return :uncorrected(answer.flow, :first_reading)
+  if reading.time - before.time > @gap_limit { return :uncorrected(answer.flow, :after_gap) }
+
+  // A failing sensor reports stages such as -9999, and a rate from one would be absurd.
+  if not @covers(before.stage) { return :uncorrected(answer.flow, :after_out_of_range) }
+
+  correct(answer, rate_of_rise(before, reading))
+}
+
+fn rate_of_rise(before: Reading, after: Reading) -> F64 {
+  (after.stage - before.stage) * 3600.0 / (after.time - before.time).float_seconds()
+}
+
+// Applies the Jones formula.
+fn correct(steady: Steady, rate: F64) -> Outcome {
+  square = 1.0 + steady.sensitivity * rate
+  factor = square.sqrt()
+  flow = steady.flow * factor
+
+  // The formula has no answer for a very fast fall. A flow of 0 would say that the river has
+  // stopped.
+  if not (square > 0.0 and flow.is_finite()) { return :uncorrected(steady.flow, :too_fast(rate)) }
+
+  :corrected(flow, Correction { steady_flow: steady.flow, rate, factor })
+}

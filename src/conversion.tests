@@ -1,0 +1,47 @@
+const station = Station { gap_limit: 30m, range: StageRange { lowest: 1.0, highest: 5.0 } }
+const steady = Steady { flow: 100.0, sensitivity: 0.75 }
+
+// Converts the second of two readings.
+fn change(from: F64, to: F64, apart: Duration) -> Outcome {
+  before = Reading { time: Moment.epoch(), stage: from }
+  station.convert(before, Reading { time: before.time + apart, stage: to }, steady)
+}
+
+fn corrected(flow: F64, rate: F64, factor: F64) -> Outcome {
+  :corrected(flow, Correction { steady_flow: 100.0, rate, factor })
+}
+
+test "one stage carries more water on the rise than on the fall" {
+  expect change(2.0, 3.0, 15m) == corrected(200.0, rate: 4.0, factor: 2.0)
+  expect change(3.0, 3.0, 15m) == corrected(100.0, rate: 0.0, factor: 1.0)
+  expect change(3.25, 3.0, 15m) == corrected(50.0, rate: -1.0, factor: 0.5)
+}
+
+test "readings that are exactly the gap limit apart give a rate, and no others further apart" {
+  expect change(1.0, 3.0, 30m) == corrected(200.0, rate: 4.0, factor: 2.0)
+  expect change(1.0, 3.0, each(30m + 1us, 24h * 365 * 7000)) == :uncorrected(100.0, :after_gap)
+}
+
+test "the first reading has no rate, and may have no answer from the model" {
+  first = Reading { time: Moment.epoch(), stage: 2.0 }
+  expect station.convert(none, first, steady) == :uncorrected(100.0, :first_reading)
+  expect station.convert(none, first, none) == :no_flow(:model_failed)
+}
+
+test "the range includes its ends" {
+  expect change(1.0, 1.0, 1m) is :corrected(_, _) and change(5.0, 5.0, 1m) is :corrected(_, _)
+  expect change(2.0, each(0.999, 5.001), each(1m, 1h)) == :no_flow(:out_of_range)
+}
+
+test "no rate is taken from a stage that's out of range" {
+  expect change(each(-9999.0, 5.001), 3.0, 1m) == :uncorrected(100.0, :after_out_of_range)
+}
+
+test "a fall that's too fast for the formula gets the steady flow" {
+  expect change(4.0, 3.0, 15m) == :uncorrected(100.0, :too_fast(-4.0))
+}
+
+test "a correction that overflows gets the steady flow" {
+  expect correct(Steady { flow: 1e308, sensitivity: 1.0 }, 8.0)
+    == :uncorrected(1e308, :too_fast(8.0))
+}
