@@ -1,0 +1,38 @@
+// Writes a row of the record as CSV.
+import time
+import ./conversion { Row }
+
+pub const header = "time,stage,flow,limb,correction,steady_flow,rate,status,reason\n"
+
+pub fn line(row: Row) -> Text {
+  rest = match row.outcome {
+    :corrected(flow, by) => {
+      correction = "{by.factor.to_fixed(4)},{flow_text(by.steady_flow)},{by.rate.to_fixed(4)}"
+      "{flow_text(flow)},{limb(by.rate)},{correction},corrected,"
+    }
+    :uncorrected(flow, why) => {
+      (side, rate, reason) = match why {
+        :first_reading => ("", "", "first_reading")
+        :after_gap => ("", "", "after_gap")
+        :after_out_of_range => ("", "", "after_out_of_range")
+        :too_fast(fast) => (limb(fast), fast.to_fixed(4), "too_fast")
+      }
+
+      "{flow_text(flow)},{side},,{flow_text(flow)},{rate},uncorrected,{reason}"
+    }
+    :no_flow(why) => ",,,,,no_flow,{why.name}"
+  }
+
+  "{time.Timestamp.of(row.reading.time)},{row.reading.stage},{rest}\n"
+}
+
+// The float -0 isn't below 0, but it would print with a sign.
+fn flow_text(flow: F64) -> Text {
+  (if flow == 0.0 { 0.0 } else { flow }).to_fixed(3)
+}
+
+fn limb(rate: F64) -> Str {
+  if rate > 0.0 { "rising" } else if rate < 0.0 { "falling" } else { "level" }
+}
+
+expect flow_text(-0.0) == "0.000"

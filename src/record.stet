@@ -1,0 +1,48 @@
+// The station's record: which readings go into it, and writing them.
+import io
+import ./columns
+import ./conversion { Row, Station }
+import ./model { Limbs, Steady }
+import ./reading { Reading }
+
+pub type Record { station: Station, last: Reading? }
+
+pub table Refusal | message: Str {
+  repeated        | "a reading with this time has been written"
+  late            | "a later reading has been written"
+}
+
+pub fn Record.start(station: Station) -> Record {
+  io.write_stdout(columns.header)
+  Record { station, last: none }
+}
+
+fn Record.refusal(self, reading: Reading) -> Refusal? {
+  last = try @last
+  if reading.time == last.time {
+    :repeated
+  } else if reading.time < last.time {
+    :late
+  } else {
+    none
+  }
+}
+
+// Converts a reading and writes its row, or fails with a Refusal.
+pub fn Record.add(edit self, limbs: Limbs, reading: Reading) -> Row {
+  if @refusal(reading) is some(refusal) { fail refusal }
+
+  steady = if @station.covers(reading.stage) { ask(limbs, reading.stage) } else { none }
+  row = Row { reading, outcome: @station.convert(@last, reading, steady) }
+  @last = reading
+  write_row(row)
+  row
+}
+
+fn ask(limbs: Limbs, stage: F64) -> Steady? {
+  :ok(steady) = limbs.steady(stage) else return none
+  steady
+}
+
+// A row isn't buffered, so it's there at once for whoever is watching the flood.
+fn write_row(row: Row) { io.write_stdout(columns.line(row)) }
