@@ -3,6 +3,7 @@
 // Converts a live feed of stage readings to flows, and writes each as soon as it arrives.
 import cli
 import io
+import reopen
 import system
 import ./conversion { Station }
 import ./model { Limbs }
@@ -25,9 +26,12 @@ Options is cli.Cli {
 // The ways that a run can end early. Each holds the message for the user.
 type Failure = bad_input(Text) | lost_output(Text)
 
+// After a crash, the model is fitted again to these same contents, whatever has become of the file.
 fn fit(rating: cli.File) -> Limbs {
   contents = io.read(rating.path()) catch e { fail Failure.bad_input("{e}") }
-  Limbs.fit(contents) catch e { fail Failure.bad_input("{rating}: {e.message}") }
+  reopen.after_crash(() => Limbs.fit(contents)) catch e {
+    fail Failure.bad_input("{rating}: {e.message}")
+  }
 }
 
 fn next_line(edit feed: io.Reader) -> List<u8>? {

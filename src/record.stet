@@ -1,9 +1,12 @@
 // The station's record: which readings go into it, and writing them.
 import io
+import tasks
 import ./columns
 import ./conversion { Row, Station }
 import ./model { Limbs, Steady }
 import ./reading { Reading }
+
+const max_attempts = 3
 
 pub type Record { station: Station, last: Reading? }
 
@@ -39,9 +42,17 @@ pub fn Record.add(edit self, limbs: Limbs, reading: Reading) -> Row {
   row
 }
 
+// Returns none if the model keeps failing, so that a stage that always crashes it costs only that
+// reading's flow. A crash panics the call, as does an answer that breaks the port's claims. The
+// next call starts the model again, since main made `limbs` with `reopen.after_crash`.
 fn ask(limbs: Limbs, stage: F64) -> Steady? {
-  :ok(steady) = limbs.steady(stage) else return none
-  steady
+  for attempt in 1..=max_attempts {
+    answer = tasks.isolated(() => limbs.steady(stage)) catch _ { :malformed }
+    if answer is :ok(steady) { return steady }
+    Log.line("loopflow: the model failed at stage {stage} (attempt {attempt} of {max_attempts})")
+  }
+
+  none
 }
 
 // A row isn't buffered, so it's there at once for whoever is watching the flood.

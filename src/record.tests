@@ -1,0 +1,52 @@
+// These tests use the real Go model, and put failures in front of its answers. test/crash.py kills
+// its process.
+import sim
+import system { FakeLog, FakeStdout }
+
+with Log = FakeLog.new(), Stdout, Console = FakeStdout.new()
+
+// The steady flow is 10 * stage, and k is 0.75.
+const rating = "rising,1,20,4\nrising,5,100,4\nfalling,1,5,-1\nfalling,5,25,-1\n"
+
+fn at(minute: Int, stage: F64) -> Reading { Reading { time: Moment.epoch() + minute * 1m, stage } }
+
+fn start(limbs: Limbs) -> Record {
+  Record.start(Station { gap_limit: 30m, range: limbs.stage_range() })
+}
+
+type Fault = hang | garbled | negative_flow | infinite_flow | nan_flow | negative_sensitivity
+
+fn fail_next(fault: Fault) {
+  model.Model.steady.answer_next(match fault {
+    :hang => :timed_out
+    :garbled => :malformed
+    :negative_flow => :ok(Steady { flow: -1.0, sensitivity: 0.0 })
+    :infinite_flow => :ok(Steady { flow: F64.infinity(), sensitivity: 0.0 })
+    :nan_flow => :ok(Steady { flow: F64.nan(), sensitivity: 0.0 })
+    :negative_sensitivity => :ok(Steady { flow: 1.0, sensitivity: -1.0 })
+  })
+}
+
+test "a model that fails is asked again" {
+  sim.allow_panics(2)
+  limbs = Limbs.fit(rating)
+  var record = start(limbs)
+  fail_next(each(Fault.all))
+  fail_next(each(Fault.all))
+  expect record.add(limbs, at(0, 1.0)).outcome == :uncorrected(10.0, :first_reading)
+  expect Log.lines.size == 2
+}
+
+test "a model that keeps failing costs one flow, and not the next reading's rate" {
+  sim.allow_panics(3)
+  limbs = Limbs.fit(rating)
+  var record = start(limbs)
+  fault = each(Fault.all)
+  for _ in 0..3 { fail_next(fault) }
+  _ = record.add(limbs, at(0, 3.0))
+  _ = record.add(limbs, at(30, 5.0))
+  expect Stdout.out
+    == columns.header
+      + "1970-01-01T00:00:00Z,3,,,,,,no_flow,model_failed\n"
+      + "1970-01-01T00:30:00Z,5,100.000,rising,2.0000,50.000,4.0000,corrected,\n"
+}
