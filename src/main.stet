@@ -12,15 +12,20 @@ import ./record { Record }
 
 // Converts river stage to flow, corrected for the rate of rise.
 data Options {
-  rating: cli.File,     // the rating file, with lines of limb,stage,flow,rate
-  feed: cli.File?,      // lines of time,stage, which otherwise come from standard input
-  gap_limit: GapLimit,  // how far apart two readings may be to give a rate, such as 30m
+  rating: cli.File,      // the rating file, with lines of limb,stage,flow,rate
+  feed: cli.File?,       // lines of time,stage, which otherwise come from standard input
+  gap_limit: GapLimit,   // how far apart two readings may be to give a rate, such as 30m
+  max_ahead: Lead = 1h,  // how far ahead of this machine's clock a reading may be
 }
 
 type GapLimit = Duration where it > 0s, "has to be more than 0"
+type Lead = Duration where it >= 0s, "can't be negative"
 
 Options is cli.Cli {
-  rating as "RATING", feed as "FEED", gap_limit as "--gap-limit TIME"
+  rating as "RATING",
+  feed as "FEED",
+  gap_limit as "--gap-limit TIME",
+  max_ahead as "--max-ahead TIME"
 }
 
 // The ways that a run can end early. Each holds the message for the user.
@@ -39,9 +44,9 @@ fn next_line(edit feed: io.Reader) -> List<u8>? {
 }
 
 // Returns what went wrong with this line, if anything did.
-fn convert_line(edit log: Record, limbs: Limbs, line: [u8]) -> Text? {
+fn convert_line(edit log: Record, limbs: Limbs, line: [u8], horizon: Moment) -> Text? {
   parsed = reading.parse(line) catch bad { return "left out: {bad.message}" }
-  row = log.add(limbs, try parsed) catch record.Refusal(refusal) {
+  row = log.add(limbs, try parsed, horizon) catch record.Refusal(refusal) {
     return "left out: {refusal.message}"
   }
 
@@ -49,11 +54,11 @@ fn convert_line(edit log: Record, limbs: Limbs, line: [u8]) -> Text? {
 }
 
 // Returns whether every line was converted. A bad line doesn't stop the ones after it.
-fn convert_feed(station: Station, limbs: Limbs, take feed: io.Reader) -> Bool {
+fn convert_feed(station: Station, limbs: Limbs, take feed: io.Reader, max_ahead: Lead) -> Bool {
   var log = Record.start(station), line_number = 0, is_complete = true
   while next_line(edit feed) is some(line) {
     line_number += 1
-    if convert_line(edit log, limbs, line) is some(problem) {
+    if convert_line(edit log, limbs, line, Clock.now() + max_ahead) is some(problem) {
       Log.line("loopflow: line {line_number}: {system.unquoted_line(problem)}: {line.utf8_lossy()}")
       is_complete = false
     }
@@ -66,7 +71,7 @@ fn run(options: Options) -> Bool {
   limbs = fit(options.rating)
   station = Station { gap_limit: options.gap_limit, range: limbs.stage_range() }
   feed = io.reader_or_stdin(options.feed?.path()) catch e { fail Failure.bad_input("{e}") }
-  convert_feed(station, limbs, feed) catch io.Error(e) {
+  convert_feed(station, limbs, feed, options.max_ahead) catch io.Error(e) {
     fail Failure.lost_output("the record is incomplete: {e}")
   }
 }

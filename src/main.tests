@@ -55,6 +55,21 @@ test "a bad, repeated or late line is reported, and has no effect on the rest" w
   })
 }
 
+test "a reading from the future doesn't shut out the ones after it" with scenarios {
+  with_tool(() => {
+    now = Clock.now()
+    feed = "{now},3\n9999-01-01T00:00:00Z,3\n{now + 2h},3\n{now + 50m},3\n"
+    usually = run_command(usual, input: feed)
+    expect usually.exit_code == 1 and usually.stdout.lines().size == 3
+    for number in [2, 3] {
+      expect usually.stderr.contains("line {number}: left out: the time is further ahead")
+    }
+
+    lenient = run_command("--max-ahead 3h {usual}", input: "{now},3\n{now + 2h},3\n")
+    expect lenient.exit_code == 0 and lenient.stdout.lines().size == 3
+  })
+}
+
 test "a row is written while the feed is still open" with scenarios {
   with_tool(() => {
     process = start_command(usual)

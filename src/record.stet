@@ -13,6 +13,7 @@ pub type Record { station: Station, last: Reading? }
 pub table Refusal | message: Str {
   repeated        | "a reading with this time has been written"
   late            | "a later reading has been written"
+  in_future       | "the time is further ahead of this machine's clock than --max-ahead"
 }
 
 pub fn Record.start(station: Station) -> Record {
@@ -20,20 +21,18 @@ pub fn Record.start(station: Station) -> Record {
   Record { station, last: none }
 }
 
-fn Record.refusal(self, reading: Reading) -> Refusal? {
+// The record only moves forward, so one reading with the wrong year would shut out all the rest.
+// `horizon` is the latest time that a reading can plausibly have.
+fn Record.refusal(self, reading: Reading, horizon: Moment) -> Refusal? {
+  if reading.time > horizon { return :in_future }
   last = try @last
-  if reading.time == last.time {
-    :repeated
-  } else if reading.time < last.time {
-    :late
-  } else {
-    none
-  }
+  if reading.time == last.time { return :repeated }
+  if reading.time < last.time { :late } else { none }
 }
 
 // Converts a reading and writes its row, or fails with a Refusal.
-pub fn Record.add(edit self, limbs: Limbs, reading: Reading) -> Row {
-  if @refusal(reading) is some(refusal) { fail refusal }
+pub fn Record.add(edit self, limbs: Limbs, reading: Reading, horizon: Moment) -> Row {
+  if @refusal(reading, horizon) is some(refusal) { fail refusal }
 
   steady = if @station.covers(reading.stage) { ask(limbs, reading.stage) } else { none }
   row = Row { reading, outcome: @station.convert(@last, reading, steady) }

@@ -8,6 +8,8 @@ with Log = FakeLog.new(), Stdout, Console = FakeStdout.new()
 // The steady flow is 10 * stage, and k is 0.75.
 const rating = "rising,1,20,4\nrising,5,100,4\nfalling,1,5,-1\nfalling,5,25,-1\n"
 
+const horizon = Moment.epoch() + 24h * 365
+
 fn at(minute: Int, stage: F64) -> Reading { Reading { time: Moment.epoch() + minute * 1m, stage } }
 
 fn start(limbs: Limbs) -> Record {
@@ -33,7 +35,7 @@ test "a model that fails is asked again" {
   var record = start(limbs)
   fail_next(each(Fault.all))
   fail_next(each(Fault.all))
-  expect record.add(limbs, at(0, 1.0)).outcome == :uncorrected(10.0, :first_reading)
+  expect record.add(limbs, at(0, 1.0), horizon).outcome == :uncorrected(10.0, :first_reading)
   expect Log.lines.size == 2
 }
 
@@ -43,8 +45,8 @@ test "a model that keeps failing costs one flow, and not the next reading's rate
   var record = start(limbs)
   fault = each(Fault.all)
   for _ in 0..3 { fail_next(fault) }
-  _ = record.add(limbs, at(0, 3.0))
-  _ = record.add(limbs, at(30, 5.0))
+  _ = record.add(limbs, at(0, 3.0), horizon)
+  _ = record.add(limbs, at(30, 5.0), horizon)
   expect Stdout.out
     == columns.header
       + "1970-01-01T00:00:00Z,3,,,,,,no_flow,model_failed\n"
