@@ -1,15 +1,24 @@
 // These tests run the real main, with the real Go model, on a simulated machine.
+import time
 import server/scenarios { CommandResult, becomes_true, run_command, start_command }
 
 // At a stage of 3, the steady flow is 100 and k is 0.75.
 const rating = "rising,1,20,4\nrising,3,200,4\nrising,5,400,4\n"
   + "falling,1,5,-1\nfalling,3,50,-1\nfalling,5,100,-1\n"
 
+// The steady flow is 10 * stage, and k is 0.5.
+const straight = "rising,1,20,6\nrising,5,100,6\nfalling,1,0,-2\nfalling,5,0,-2\n"
+
 const header = "time,stage,flow,limb,correction,steady_flow,rate,status,reason\n"
 const usual = "--gap-limit 30m rating"
 
 fn with_tool(scene: fn()) {
-  scenarios.run(main, autostart: false, files: [("rating", rating), ("bad", "rising,1\n")], scene)
+  scenarios.run(
+    main,
+    autostart: false,
+    files: [("rating", rating), ("straight", straight), ("bad", "rising,1\n")],
+    scene,
+  )
 }
 
 // Puts a date in front of each line, which begins with a time of day.
@@ -105,5 +114,53 @@ test "it stops when the record can't be written" with scenarios {
     process.close_output()
     process.type_text(dated(["06:00:00Z,3"]))
     expect process.wait_for_exit(1m) == 3
+  })
+}
+
+// Few values, so that readings often tie, come late, or fall right on the gap limit.
+type Minutes = Int where -10 <= it <= 35
+type HalfMeters = Int where 1 <= it <= 11
+
+fn number(field: Str) -> F64 { field.to_float() else panic("the field isn't a number") }
+
+test "any feed gives the record that the spec describes" (steps: List<(Minutes, HalfMeters)>)
+    with scenarios {
+  var feed = "", minute = 0, kept = List<(Int, F64)>()
+  for (minutes, half_meters) in steps {
+    minute += minutes
+    stage = F64(half_meters) / 2.0
+    feed.add("{Moment.epoch() + minute * 1m},{stage}\n")
+    if kept.all(earlier => earlier.0 < minute) { kept.push((minute, stage)) }
+  }
+
+  with_tool(() => {
+    run = run_command("--gap-limit 30m straight", input: feed)
+    expect run.exit_code == if kept.size == steps.size { 0 } else { 1 }
+    expect run.stderr.lines().size == steps.size - kept.size
+    rows = run.stdout.lines()
+    expect rows.size == kept.size + 1
+
+    for i, (at, stage) in kept {
+      fields = rows[i + 1].split(',').list()
+      (flow, limb, status) = (fields[2], fields[3], fields[7])
+      expect time.parse(fields[0]) == Moment.epoch() + at * 1m and number(fields[1]) == stage
+      if stage < 1.0 or stage > 5.0 {
+        expect flow == "" and status == "no_flow"
+        continue
+      }
+
+      var rate: F64? = none
+      if kept.get(i - 1) is some((then, was)) and at - then <= 30 and 1.0 <= was <= 5.0 {
+        rate = (stage - was) * 60.0 / F64(at - then)
+      }
+
+      if rate is some(speed) and speed > -2.0 {
+        expect number(flow).is_near(10.0 * stage * (1.0 + speed / 2.0).sqrt(), 0.001)
+        expect (limb == "rising") == (speed > 0.0) and (limb == "falling") == (speed < 0.0)
+        expect status == "corrected"
+      } else {
+        expect number(flow) == 10.0 * stage and status == "uncorrected"
+      }
+    }
   })
 }
