@@ -20,10 +20,57 @@ pub type NoFlow = out_of_range | model_failed
 
 pub fn Station.covers(self, stage: F64) -> Bool { @range.lowest <= stage <= @range.highest }
 
+pub spec fn flow_of(outcome: Outcome) -> F64? {
+  match outcome {
+    :corrected(flow, _) | :uncorrected(flow, _) => flow
+    :no_flow(_) => none
+  }
+}
+
+pub spec fn rate_of(outcome: Outcome) -> F64? {
+  match outcome {
+    :corrected(_, correction) => correction.rate
+    :uncorrected(_, :too_fast(rate)) => rate
+    :uncorrected(_, _) | :no_flow(_) => none
+  }
+}
+
+pub spec fn is_sound(steady: Steady) -> Bool {
+  steady.flow.is_finite()
+    and steady.flow >= 0.0
+    and steady.sensitivity.is_finite()
+    and steady.sensitivity >= 0.0
+}
+
 // `previous` is the reading just before this one. `steady` is the model's answer for this stage, or
 // none if it gave none.
 pub fn Station.convert(self, previous: Reading?, reading: Reading, steady: Steady?) -> Outcome {
   require if previous is some(earlier) { earlier.time < reading.time }
+  proved require if steady is some(given) { is_sound(given) }
+
+  // A rate of rise never spans a gap.
+  claim if rate_of(result) is not none {
+    previous is some(earlier) and reading.time - earlier.time <= @gap_limit
+  }
+
+  // A reading that follows a gap gets the steady flow, and is marked uncorrected.
+  claim if previous is some(earlier) and reading.time - earlier.time > @gap_limit {
+    if steady is some(given) and @range.lowest <= reading.stage <= @range.highest {
+      result is :uncorrected(flow, :after_gap) and flow == given.flow
+    }
+  }
+
+  // There's a flow exactly when the stage is in range and the model answered, and it isn't
+  // negative.
+  claim (flow_of(result) is not none)
+    == (@range.lowest <= reading.stage <= @range.highest and steady is not none)
+  claim if flow_of(result) is some(flow) { flow.is_finite() and flow >= 0.0 }
+
+  // A rising river is never given less than the steady flow, nor a falling one more.
+  claim if flow_of(result) is some(flow) and steady is some(given) and previous is some(earlier) {
+    (if reading.stage >= earlier.stage { flow >= given.flow })
+      and (if reading.stage <= earlier.stage { flow <= given.flow })
+  }
 
   if not @covers(reading.stage) { return :no_flow(:out_of_range) }
   answer = steady else return :no_flow(:model_failed)
@@ -37,14 +84,28 @@ pub fn Station.convert(self, previous: Reading?, reading: Reading, steady: Stead
 }
 
 fn rate_of_rise(before: Reading, after: Reading) -> F64 {
+  proved require before.time < after.time
+  claim if after.stage >= before.stage { not (result < 0.0) }
+  claim if after.stage <= before.stage { not (result > 0.0) }
+
   (after.stage - before.stage) * 3600.0 / (after.time - before.time).float_seconds()
 }
 
 // Applies the Jones formula.
 fn correct(steady: Steady, rate: F64) -> Outcome {
+  proved require is_sound(steady)
+  claim if flow_of(result) is some(given) and not (rate < 0.0) { given >= steady.flow }
+  claim if flow_of(result) is some(given) and not (rate > 0.0) { given <= steady.flow }
+
   square = 1.0 + steady.sensitivity * rate
   factor = square.sqrt()
   flow = steady.flow * factor
+  prove if square > 0.0 and not (rate < 0.0) { square >= 1.0 }
+  prove if square > 0.0 and not (rate > 0.0) { square <= 1.0 }
+  prove if square >= 1.0 { factor >= 1.0 }
+  prove if 0.0 < square <= 1.0 { 0.0 <= factor <= 1.0 }
+  prove if factor >= 1.0 and flow.is_finite() { flow >= steady.flow }
+  prove if 0.0 <= factor <= 1.0 { flow <= steady.flow }
 
   // The formula has no answer for a very fast fall. A flow of 0 would say that the river has
   // stopped.

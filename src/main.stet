@@ -55,8 +55,19 @@ fn convert_line(edit log: Record, limbs: Limbs, line: [u8], horizon: Moment) -> 
 
 // Returns whether every line was converted. A bad line doesn't stop the ones after it.
 fn convert_feed(station: Station, limbs: Limbs, take feed: io.Reader, max_ahead: Lead) -> Bool {
+  // Each row is later than every row before it, so none is repeated or out of order.
+  claim before record.write_row(row) {
+    every record.write_row(earlier) returned _ { earlier.reading.time < row.reading.time }
+  }
+
+  claim never uses Stdout except [Record.start, record.write_row]
+
   var log = Record.start(station), line_number = 0, is_complete = true
   while next_line(edit feed) is some(line) {
+    invariant every record.write_row(row) returned _ {
+      log.last is some(last) and row.reading.time <= last.time
+    }
+
     line_number += 1
     if convert_line(edit log, limbs, line, Clock.now() + max_ahead) is some(problem) {
       Log.line("loopflow: line {line_number}: {system.unquoted_line(problem)}: {line.utf8_lossy()}")

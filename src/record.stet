@@ -8,7 +8,7 @@ import ./reading { Reading }
 
 const max_attempts = 3
 
-pub type Record { station: Station, last: Reading? }
+pub type Record { station: Station, pub readonly last: Reading? }
 
 pub table Refusal | message: Str {
   repeated        | "a reading with this time has been written"
@@ -32,6 +32,33 @@ fn Record.refusal(self, reading: Reading, horizon: Moment) -> Refusal? {
 
 // Converts a reading and writes its row, or fails with a Refusal.
 pub fn Record.add(edit self, limbs: Limbs, reading: Reading, horizon: Moment) -> Row {
+  spec previous = old @last
+  spec station = old @station
+  spec is_next =
+    reading.time <= horizon and (if previous is some(last) { last.time < reading.time })
+
+  // The next reading is written once, whatever the model does, and any other changes nothing.
+  claim if is_next {
+    write_row.calls.size == 1 and not (fails Refusal(_)) and identical(@last, some(reading))
+  } else {
+    write_row never called and (fails Refusal(_)) and identical(self, old self)
+  }
+
+  claim before write_row(row) { identical(row.reading, reading) }
+
+  // The row that's written keeps the rules, judged against the row before it.
+  claim before write_row(row) {
+    if conversion.flow_of(row.outcome) is some(flow) {
+      flow >= 0.0 and station.range.lowest <= reading.stage <= station.range.highest
+    }
+  }
+
+  claim before write_row(row) {
+    if previous is some(last) and reading.time - last.time > station.gap_limit {
+      row.outcome is :uncorrected(_, :after_gap) | :no_flow(_)
+    }
+  }
+
   if @refusal(reading, horizon) is some(refusal) { fail refusal }
 
   steady = if @station.covers(reading.stage) { ask(limbs, reading.stage) } else { none }
@@ -45,6 +72,8 @@ pub fn Record.add(edit self, limbs: Limbs, reading: Reading, horizon: Moment) ->
 // reading's flow. A crash panics the call, as does an answer that breaks the port's claims. The
 // next call starts the model again, since main made `limbs` with `reopen.after_crash`.
 fn ask(limbs: Limbs, stage: F64) -> Steady? {
+  claim if result is some(steady) { conversion.is_sound(steady) }
+
   for attempt in 1..=max_attempts {
     answer = tasks.isolated(() => limbs.steady(stage)) catch _ { :malformed }
     if answer is :ok(steady) { return steady }
