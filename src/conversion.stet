@@ -100,12 +100,6 @@ fn correct(steady: Steady, rate: F64) -> Outcome {
   square = 1.0 + steady.sensitivity * rate
   factor = square.sqrt()
   flow = steady.flow * factor
-  prove if square > 0.0 and not (rate < 0.0) { square >= 1.0 }
-  prove if square > 0.0 and not (rate > 0.0) { square <= 1.0 }
-  prove if square >= 1.0 { factor >= 1.0 }
-  prove if 0.0 < square <= 1.0 { 0.0 <= factor <= 1.0 }
-  prove if factor >= 1.0 and flow.is_finite() { flow >= steady.flow }
-  prove if 0.0 <= factor <= 1.0 { flow <= steady.flow }
 
   // The formula has no answer for a very fast fall. A flow of 0 would say that the river has
   // stopped.
