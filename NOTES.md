@@ -13,3 +13,13 @@
 5. Each reading is written exactly once and in timestamp order, even across a restart of the model.
 6. A crash of the model doesn't cost the station the rest of its record.
 7. A rising river is never given less than the steady flow, nor a falling one more.
+
+## Other rules
+- Readings that are exactly the gap limit apart give a rate.
+- A rate isn't smoothed, so readings that are seconds apart magnify a sensor's noise.
+- Of two readings with the same time, the first is kept. Times are kept to the microsecond, and written in UTC.
+- A line that's left out plays no part in any rate. A reading that the model failed on still does.
+- The feed's last line counts even if it has no line ending.
+- A rating file is refused if a limb lists a stage twice, or both list a stage with more flow on the falling limb. Where the fitted limbs meet or cross elsewhere, the steady flow is their mean and the correction is 1.
+- The model has 2 seconds for each attempt. One that hangs isn't restarted, so rows say `model_failed` until it answers again or its process is killed.
+- Nothing is saved between runs. If the command itself is started again, it begins a new record.
