@@ -1,24 +1,16 @@
 // These tests run the real main, with the real Go model, on a simulated machine.
 import time
-import server/scenarios { CommandResult, becomes_true, run_command, start_command }
+import server/scenarios { CommandResult, becomes_true, run_command, start_command, write_file }
 
 // At a stage of 3, the steady flow is 100 and k is 0.75.
 const rating = "rising,1,20,4\nrising,3,200,4\nrising,5,400,4\n"
   + "falling,1,5,-1\nfalling,3,50,-1\nfalling,5,100,-1\n"
 
-// The steady flow is 10 * stage, and k is 0.5.
-const straight = "rising,1,20,6\nrising,5,100,6\nfalling,1,0,-2\nfalling,5,0,-2\n"
-
 const header = "time,stage,flow,limb,correction,steady_flow,rate,status,reason\n"
 const usual = "--gap-limit 30m rating"
 
 fn with_tool(scene: fn()) {
-  scenarios.run(
-    main,
-    autostart: false,
-    files: [("rating", rating), ("straight", straight), ("bad", "rising,1\n")],
-    scene,
-  )
+  scenarios.run(main, autostart: false, files: [("rating", rating), ("bad", "rising,1\n")], scene)
 }
 
 // Puts a date in front of each line, which begins with a time of day.
@@ -117,50 +109,121 @@ test "it stops when the record can't be written" with scenarios {
   })
 }
 
-// Few values, so that readings often tie, come late, or fall right on the gap limit.
-type Minutes = Int where -10 <= it <= 35
-type HalfMeters = Int where 1 <= it <= 11
+// The river in the tests below is rated for depths of 1 to 5 m. Its steady flow is 10 * depth, and
+// k is 0.5. A stage is the depth plus `bed`, so it's negative if the gauge's datum is high enough.
+type Gauge { gap_limit: Duration = 30m, bed: F64 = 0.0 }
+
+// `after` is the time since the line before, and `padding` is the number of spaces in the line.
+type Sample { after: Duration, depth: F64, padding: Size = 0 }
+
+fn Gauge.rating(self) -> Text {
+  (low, high) = (@bed + 1.0, @bed + 5.0)
+  "rising,{low},20,6\nrising,{high},100,6\nfalling,{low},0,-2\nfalling,{high},0,-2\n"
+}
 
 fn number(field: Str) -> F64 { field.to_float() else panic("the field isn't a number") }
 
-test "any feed gives the record that the spec describes" (steps: List<(Minutes, HalfMeters)>)
-    with scenarios {
-  var feed = "", minute = 0, kept = List<(Int, F64)>()
-  for (minutes, half_meters) in steps {
-    minute += minutes
-    stage = F64(half_meters) / 2.0
-    feed.add("{Moment.epoch() + minute * 1m},{stage}\n")
-    if kept.all(earlier => earlier.0 < minute) { kept.push((minute, stage)) }
+// Runs the command, and compares every field of its record with a plain version of the spec.
+fn Gauge.expect_record(self, samples: [Sample]) {
+  var feed = "", now = Moment.epoch(), kept = List<(Moment, F64)>()
+  for sample in samples {
+    now += sample.after
+    feed.add("{time.Timestamp.of(now)},{" ".repeat(sample.padding)}{@bed + sample.depth}\n")
+    if kept.all(earlier => earlier.0 < now) { kept.push((now, sample.depth)) }
   }
 
   with_tool(() => {
-    run = run_command("--gap-limit 30m straight", input: feed)
-    expect run.exit_code == if kept.size == steps.size { 0 } else { 1 }
-    expect run.stderr.lines().size == steps.size - kept.size
+    write_file("straight", @rating())
+    run = run_command("--gap-limit {@gap_limit} straight", input: feed)
+    expect run.exit_code == if kept.size == samples.size { 0 } else { 1 }
+    expect run.stderr.lines().size == samples.size - kept.size
     rows = run.stdout.lines()
     expect rows.size == kept.size + 1
-
-    for i, (at, stage) in kept {
-      fields = rows[i + 1].split(',').list()
-      (flow, limb, status) = (fields[2], fields[3], fields[7])
-      expect time.parse(fields[0]) == Moment.epoch() + at * 1m and number(fields[1]) == stage
-      if stage < 1.0 or stage > 5.0 {
-        expect flow == "" and status == "no_flow"
-        continue
-      }
-
-      var rate: F64? = none
-      if kept.get(i - 1) is some((then, was)) and at - then <= 30 and 1.0 <= was <= 5.0 {
-        rate = (stage - was) * 60.0 / F64(at - then)
-      }
-
-      if rate is some(speed) and speed > -2.0 {
-        expect number(flow).is_near(10.0 * stage * (1.0 + speed / 2.0).sqrt(), 0.001)
-        expect (limb == "rising") == (speed > 0.0) and (limb == "falling") == (speed < 0.0)
-        expect status == "corrected"
-      } else {
-        expect number(flow) == 10.0 * stage and status == "uncorrected"
-      }
-    }
+    for i, reading in kept { @expect_row(rows[i + 1], kept.get(i - 1), reading) }
   })
+}
+
+fn Gauge.expect_row(self, row: Str, previous: (Moment, F64)?, reading: (Moment, F64)) {
+  (at, depth) = reading
+  fields = row.split(',').list()
+  [when, stage, flow, limb, factor, steady, rate, status, reason] = fields else panic("not a row")
+  expect time.parse(when) == at and number(stage) == @bed + depth
+  if depth < 1.0 or depth > 5.0 {
+    expect fields[2..].join(",") == ",,,,,no_flow,out_of_range"
+    return
+  }
+
+  expect number(steady) == 10.0 * depth
+  (then, was) = previous else {
+    expect fields[2..].join(",") == "{steady},,,{steady},,uncorrected,first_reading"
+    return
+  }
+
+  if at - then > @gap_limit or was < 1.0 or was > 5.0 {
+    why = if at - then > @gap_limit { "after_gap" } else { "after_out_of_range" }
+    expect fields[2..].join(",") == "{steady},,,{steady},,uncorrected,{why}"
+    return
+  }
+
+  speed = (depth - was) * 3.6e9 / F64((at - then).micros())
+  expect number(rate).is_near(speed, 0.0001)
+  expect limb == if depth > was { "rising" } else if depth < was { "falling" } else { "level" }
+  if speed > -2.0 {
+    expect number(factor).is_near((1.0 + speed / 2.0).sqrt(), 0.0001)
+    expect number(flow).is_near(10.0 * depth * (1.0 + speed / 2.0).sqrt(), 0.001)
+    expect status == "corrected" and reason == ""
+  } else {
+    expect flow == steady and factor == "" and status == "uncorrected" and reason == "too_fast"
+  }
+}
+
+test "the gap limit is the declared one, however short or long" with scenarios {
+  gap_limit = each(1ms, 1s, 90s, 29m, 6h, 24h * 400)
+  Gauge { gap_limit }.expect_record([
+    Sample { after: 0s, depth: 2.0 },
+    Sample { after: gap_limit, depth: 3.0 },
+    Sample { after: gap_limit + 1us, depth: 4.0 },
+  ])
+}
+
+test "after a gap of any length, a reading gets its own steady flow" with scenarios {
+  Gauge {}.expect_record([
+    Sample { after: 0s, depth: 2.0 },
+    Sample { after: each(31m, 25h, 24h * 40, 24h * 365 * 50), depth: 4.0 },
+    Sample { after: 15m, depth: 4.5 },
+  ])
+}
+
+test "a stage at or below the gauge's datum, or far above it, gets its flow" with scenarios {
+  samples = List.filled_by(11, i => Sample { after: 20m, depth: F64(i + 1) / 2.0 })
+  Gauge { bed: each(-430.0, -5.0, -3.0, -1.0, 3800.0) }.expect_record(samples)
+}
+
+test "a line of any length is converted" with scenarios {
+  Gauge {}.expect_record([
+    Sample { after: 0s, depth: 2.0, padding: each(60, 5000, 200_000) },
+    Sample { after: 15m, depth: 3.0 },
+  ])
+}
+
+// Few values, so that readings often tie, come late, or fall right on the gap limit, which is 30
+// ticks.
+type Ticks = Int where -10 <= it <= 35
+type HalfMeters = Int where 1 <= it <= 11
+type Bed = Int where -6 <= it <= 1
+type Steps = List<(Ticks, HalfMeters, u8)>
+
+table Tick | length: Duration {
+  minute   | 1m
+  second   | 1s
+  hour     | 1h
+}
+
+test "any feed gives the record that the spec describes" (tick: Tick, bed: Bed, steps: Steps)
+    with scenarios {
+  samples = steps.map(((ticks, half_meters, padding)) => {
+    Sample { after: ticks * tick.length, depth: F64(half_meters) / 2.0, padding }
+  })
+
+  Gauge { gap_limit: 30 * tick.length, bed: F64(bed) }.expect_record(samples)
 }
