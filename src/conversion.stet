@@ -42,6 +42,28 @@ pub spec fn is_sound(steady: Steady) -> Bool {
     and steady.sensitivity >= 0.0
 }
 
+pub spec fn meters_an_hour(earlier: Reading, later: Reading) -> F64 {
+  (later.stage - earlier.stage) * 3600.0 / (later.time - earlier.time).float_seconds()
+}
+
+// Any flow in this outcome is the steady flow, or that flow corrected by the Jones formula. A rate
+// is only left unused if the formula has no answer for it.
+pub spec fn rests_on(outcome: Outcome, steady: Steady) -> Bool {
+  match outcome {
+    :corrected(flow, by) => identical(by.steady_flow, steady.flow)
+      and identical(by.factor, (1.0 + steady.sensitivity * by.rate).sqrt())
+      and identical(flow, steady.flow * by.factor)
+      and by.factor > 0.0
+    :uncorrected(flow, :too_fast(rate)) => {
+      square = 1.0 + steady.sensitivity * rate
+      identical(flow, steady.flow)
+        and not (square > 0.0 and (steady.flow * square.sqrt()).is_finite())
+    }
+    :uncorrected(flow, _) => identical(flow, steady.flow)
+    :no_flow(_) => true
+  }
+}
+
 // `previous` is the reading just before this one. `steady` is the model's answer for this stage, or
 // none if it gave none.
 pub fn Station.convert(self, previous: Reading?, reading: Reading, steady: Steady?) -> Outcome {
@@ -71,6 +93,20 @@ pub fn Station.convert(self, previous: Reading?, reading: Reading, steady: Stead
     (if reading.stage >= earlier.stage { flow >= given.flow })
       and (if reading.stage <= earlier.stage { flow <= given.flow })
   }
+
+  // Any other pair of readings in range gives a rate, which comes from those two alone.
+  claim if previous is some(earlier) and reading.time - earlier.time <= @gap_limit {
+    if flow_of(result) is not none and @range.lowest <= earlier.stage <= @range.highest {
+      identical(rate_of(result), some(meters_an_hour(earlier, reading)))
+    }
+  }
+
+  // Each flow is the model's steady flow, corrected whenever there's a rate that allows it.
+  claim if steady is some(given) { rests_on(result, given) }
+
+  // A missing flow is only blamed on the range if the stage is outside it.
+  claim (result is :no_flow(:out_of_range))
+    == not (@range.lowest <= reading.stage <= @range.highest)
 
   if not @covers(reading.stage) { return :no_flow(:out_of_range) }
   answer = steady else return :no_flow(:model_failed)
