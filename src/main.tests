@@ -71,6 +71,26 @@ test "a reading from the future doesn't shut out the ones after it" with scenari
   })
 }
 
+test "a flow that's lost to the model is reported, and the run goes on" with scenarios {
+  for _ in 0..3 { model.Model.steady.answer_next(:timed_out) }
+  with_tool(() => {
+    expect run_command(usual, input: dated(["06:00:00Z,3", "06:30:00Z,5"])) == CommandResult {
+      exit_code: 1,
+      stdout: header + dated([
+        "06:00:00Z,3,,,,,,no_flow,model_failed",
+        "06:30:00Z,5,400.000,rising,2.0000,200.000,4.0000,corrected,",
+      ]),
+      stderr: """
+        loopflow: the model failed at stage 3 (attempt 1 of 3)
+        loopflow: the model failed at stage 3 (attempt 2 of 3)
+        loopflow: the model failed at stage 3 (attempt 3 of 3)
+        loopflow: line 1: no flow: the model failed: "1999-03-01T06:00:00Z,3"
+
+        """,
+    }
+  })
+}
+
 test "a row is written while the feed is still open" with scenarios {
   with_tool(() => {
     process = start_command(usual)

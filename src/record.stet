@@ -3,7 +3,7 @@ import io
 import tasks
 import ./columns
 import ./conversion { Row, Station }
-import ./model { Limbs, Steady }
+import ./model { Limbs, Model, Steady }
 import ./reading { Reading }
 
 const max_attempts = 3
@@ -59,6 +59,34 @@ pub fn Record.add(edit self, limbs: Limbs, reading: Reading, horizon: Moment) ->
     }
   }
 
+  // A flow is worked out from the row before, and the model's answer for this row's own stage. So
+  // all that `convert` claims is true of the row that's written.
+  claim before write_row(row) {
+    if conversion.flow_of(row.outcome) is not none {
+      any Model.steady(_, stage) returned :ok(steady) {
+        identical(stage, reading.stage)
+          and conversion.is_sound(steady)
+          and identical(row.outcome, station.convert(previous, reading, steady))
+      }
+    }
+  }
+
+  // A stage in range only goes without a flow once three attempts to ask the model have failed.
+  claim before write_row(row) {
+    if row.outcome is :no_flow(why) {
+      if station.range.lowest <= reading.stage <= station.range.highest {
+        why is :model_failed and has_given_up(reading.stage)
+      } else {
+        why is :out_of_range
+      }
+    }
+  }
+
+  // Any other stage would crash the model.
+  claim before Model.steady(_, stage) {
+    identical(stage, reading.stage) and station.range.lowest <= stage <= station.range.highest
+  }
+
   if @refusal(reading, horizon) is some(refusal) { fail refusal }
 
   steady = if @station.covers(reading.stage) { ask(limbs, reading.stage) } else { none }
@@ -68,19 +96,35 @@ pub fn Record.add(edit self, limbs: Limbs, reading: Reading, horizon: Moment) ->
   row
 }
 
+spec fn has_given_up(stage: F64) -> Bool {
+  ask_once(stage: stage).calls.size == 3 and ask_once never returned :ok(_)
+}
+
 // Returns none if the model keeps failing, so that a stage that always crashes it costs only that
-// reading's flow. A crash panics the call, as does an answer that breaks the port's claims. The
-// next call starts the model again, since main made `limbs` with `reopen.after_crash`.
+// reading's flow.
 fn ask(limbs: Limbs, stage: F64) -> Steady? {
   claim if result is some(steady) { conversion.is_sound(steady) }
+  claim (result is none) == has_given_up(stage)
 
   for attempt in 1..=max_attempts {
-    answer = tasks.isolated(() => limbs.steady(stage)) catch _ { :malformed }
+    answer = ask_once(limbs, stage) catch _ { :malformed }
     if answer is :ok(steady) { return steady }
     Log.line("loopflow: the model failed at stage {stage} (attempt {attempt} of {max_attempts})")
   }
 
   none
+}
+
+// A crash panics the call, as does an answer that breaks the port's claims, and then this fails.
+// The next call starts the model again, since main made `limbs` with `reopen.after_crash`.
+fn ask_once(limbs: Limbs, stage: F64) -> Model.steady fails tasks.StopReport {
+  claim if succeeds {
+    any Model.steady(_, asked) returned answer {
+      identical(asked, stage) and identical(answer, result)
+    }
+  }
+
+  tasks.isolated(() => limbs.steady(stage))
 }
 
 // A row isn't buffered, so it's there at once for whoever is watching the flood.

@@ -52,3 +52,14 @@ test "a model that keeps failing costs one flow, and not the next reading's rate
       + "1970-01-01T00:00:00Z,3,,,,,,no_flow,model_failed\n"
       + "1970-01-01T00:30:00Z,5,100.000,rising,2.0000,50.000,4.0000,corrected,\n"
 }
+
+test "the model is asked once for each reading that's written and in range" {
+  limbs = Limbs.fit(rating)
+  var record = start(limbs)
+  _ = record.add(limbs, at(0, 1.0), horizon)
+  _ = record.add(limbs, at(10, 5.5), horizon)
+  expect record.add(limbs, at(5, 2.0), horizon) fails :late
+  _ = record.add(limbs, at(20, 3.0), horizon)
+  _ = record.add(limbs, at(5000, 5.0), horizon)
+  expect Model.steady.calls.map(call => call.args.stage) == [1.0, 3.0, 5.0]
+}
