@@ -53,11 +53,42 @@ fn convert_line(edit log: Record, limbs: Limbs, line: [u8], horizon: Moment) -> 
   if row.outcome is :no_flow(:model_failed) { "no flow: the model failed" } else { none }
 }
 
+// The reading on the line that was read last, if it has one, needs nothing more: the record has
+// reached its time, or it's too far ahead of the clock as it stood once that line had arrived.
+spec fn is_up_to_date(max_ahead: Lead) -> Bool {
+  if last io.Reader.read_line returned some(line) and reading.parse(line) returns some(parsed) {
+    (last record.write_row(row) returned _ and parsed.time <= row.reading.time)
+      or (last Clock.now returned now
+        and parsed.time > now + max_ahead
+        and after io.Reader.read_line returned _ { Clock.now called })
+  }
+}
+
 // Returns whether every line was converted. A bad line doesn't stop the ones after it.
 fn convert_feed(station: Station, limbs: Limbs, take feed: io.Reader, max_ahead: Lead) -> Bool {
   // Each row is later than every row before it, so none is repeated or out of order.
   claim before record.write_row(row) {
     every record.write_row(earlier) returned _ { earlier.reading.time < row.reading.time }
+  }
+
+  // Each row is for the reading on the line that has just been read, and isn't from the future.
+  claim before record.write_row(row) {
+    last io.Reader.read_line returned some(line)
+      and reading.parse(line) returns some(parsed)
+      and identical(row.reading, parsed)
+      and last Clock.now returned now
+      and parsed.time <= now + max_ahead
+  }
+
+  // No reading is passed over. With the claim above, one that's later than the last row, and not
+  // from the future, has its own row before the next line is read.
+  claim before io.Reader.read_line { is_up_to_date(max_ahead) }
+
+  // It only stops at the end of the feed, or when the feed or the record can't be used.
+  claim if succeeds {
+    last io.Reader.read_line returned none
+  } else {
+    io.Reader.read_line failed _ or io.write_stdout failed _
   }
 
   claim never uses Stdout except [Record.start, record.write_row]
@@ -67,6 +98,12 @@ fn convert_feed(station: Station, limbs: Limbs, take feed: io.Reader, max_ahead:
     invariant every record.write_row(row) returned _ {
       log.last is some(last) and row.reading.time <= last.time
     }
+
+    invariant if log.last is some(latest) {
+      last record.write_row(row) returned _ and identical(row.reading, latest)
+    }
+
+    invariant is_up_to_date(max_ahead)
 
     line_number += 1
     if convert_line(edit log, limbs, line, Clock.now() + max_ahead) is some(problem) {

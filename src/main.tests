@@ -103,6 +103,19 @@ test "a row is written while the feed is still open" with scenarios {
   })
 }
 
+test "a live feed is judged by the clock as each reading arrives" with scenarios {
+  with_tool(() => {
+    process = start_command(usual)
+    for _ in 0..3 {
+      expect process.wait_for_exit(48h) is none
+      process.type_text("{Clock.now()},3\n")
+    }
+
+    process.close_input()
+    expect process.wait_for_exit(1s) == 0 and process.stdout().lines().size == 4
+  })
+}
+
 test "it doesn't start without a rating, a feed and a gap limit" with scenarios {
   with_tool(() => {
     expect run_command("--gap-limit 1m bad") == CommandResult {
