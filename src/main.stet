@@ -6,7 +6,7 @@ import io
 import reopen
 import system
 import ./conversion { Station }
-import ./model { Limbs }
+import ./model { Limbs, Model }
 import ./reading
 import ./record { Record }
 
@@ -30,6 +30,24 @@ Options is cli.Cli {
 
 // The ways that a run can end early. Each holds the message for the user.
 type Failure = bad_input(Text) | lost_output(Text)
+
+// The feed is converted once, from its start, by the limits on the command line and the range that
+// the model reported.
+claim before convert_feed(station, _, feed, max_ahead) {
+  convert_feed never called
+    and last cli.read<Options> returned options
+    and station.gap_limit == options.gap_limit
+    and max_ahead == options.max_ahead
+    and last Model.stage_range returned range
+    and identical(station.range, range)
+    and any io.reader_or_stdin returned opened { identical(feed, opened) }
+}
+
+// Nothing else takes a line from the feed or writes a row, so the claims of `convert_feed` are
+// about the whole run.
+claim never uses Stdin except [io.reader_or_stdin, next_line]
+claim never uses next_line except [convert_feed]
+claim never uses Stdout except [cli.read, cli.report, convert_feed]
 
 // After a crash, the model is fitted again to these same contents, whatever has become of the file.
 fn fit(rating: cli.File) -> Limbs {
@@ -84,6 +102,23 @@ fn convert_feed(station: Station, limbs: Limbs, take feed: io.Reader, max_ahead:
   // from the future, has its own row before the next line is read.
   claim before io.Reader.read_line { is_up_to_date(max_ahead) }
 
+  // Each reading is judged by this station's limits, against the row that was written before it.
+  // So all that `Record.add` claims is true of the record.
+  claim before Record.add(log) {
+    identical(log.station, station) and match log.last {
+      some(previous) => last record.write_row(row) returned _ and identical(row.reading, previous)
+      none => record.write_row never called
+    }
+  }
+
+  // A rate of rise never spans a gap between two rows.
+  claim before record.write_row(row) {
+    if conversion.rate_of(row.outcome) is not none {
+      last record.write_row(earlier) returned _
+        and row.reading.time - earlier.reading.time <= station.gap_limit
+    }
+  }
+
   // It only stops at the end of the feed, or when the feed or the record can't be used.
   claim if succeeds {
     last io.Reader.read_line returned none
@@ -92,6 +127,7 @@ fn convert_feed(station: Station, limbs: Limbs, take feed: io.Reader, max_ahead:
   }
 
   claim never uses Stdout except [Record.start, record.write_row]
+  claim never uses record.write_row except [Record.add]
 
   var log = Record.start(station), line_number = 0, is_complete = true
   while next_line(edit feed) is some(line) {
@@ -104,6 +140,8 @@ fn convert_feed(station: Station, limbs: Limbs, take feed: io.Reader, max_ahead:
     }
 
     invariant is_up_to_date(max_ahead)
+    invariant identical(log.station, station)
+    invariant if log.last is none { record.write_row never called }
 
     line_number += 1
     if convert_line(edit log, limbs, line, Clock.now() + max_ahead) is some(problem) {
@@ -125,6 +163,9 @@ fn run(options: Options) -> Bool {
 }
 
 fn main() -> u8 {
+  // These exit codes say that the whole feed was converted.
+  claim if result <= 1 { convert_feed returned _ }
+
   options = cli.read<Options>("loopflow") catch e { return cli.report(e) }
   is_complete = run(options) catch failure {
     return match failure {

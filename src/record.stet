@@ -8,7 +8,7 @@ import ./reading { Reading }
 
 const max_attempts = 3
 
-pub type Record { station: Station, pub readonly last: Reading? }
+pub type Record { pub readonly station: Station, pub readonly last: Reading? }
 
 pub table Refusal | message: Str {
   repeated        | "a reading with this time has been written"
