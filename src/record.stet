@@ -17,6 +17,10 @@ pub table Refusal | message: Str {
 }
 
 pub fn Record.start(station: Station) -> Record {
+  claim before io.write_stdout(text) {
+    text == columns.header.bytes and io.write_stdout never called
+  }
+
   io.write_stdout(columns.header)
   Record { station, last: none }
 }
@@ -128,4 +132,11 @@ fn ask_once(limbs: Limbs, stage: F64) -> Model.steady fails tasks.StopReport {
 }
 
 // A row isn't buffered, so it's there at once for whoever is watching the flood.
-fn write_row(row: Row) { io.write_stdout(columns.line(row)) }
+fn write_row(row: Row) {
+  claim if succeeds {
+    io.write_stdout.calls.size == 1
+      and any io.write_stdout(text) returned _ { text == columns.line(row).bytes }
+  }
+
+  io.write_stdout(columns.line(row))
+}

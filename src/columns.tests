@@ -1,0 +1,57 @@
+// A proof stops at the Row, so these tests read its text back.
+import ./conversion { Correction, Outcome }
+import ./reading { Reading }
+
+// Returns the row's fields by the names in the header.
+fn fields_of(row: Row) -> Map<Text, Text> {
+  (text, some(after)) = line(row).cut('\n') else panic("the row has no line ending")
+  names = header.trim().split(',').list()
+  values = text.split(',').list()
+  expect after == "" and values.size == names.size
+
+  var fields = Map<Text, Text>()
+  for i, name in names { fields[name] = values[i] }
+  fields
+}
+
+fn shows(field: Str, number: F64, tolerance: F64) -> Bool {
+  field.to_float() is some(shown) and shown.is_near(number, tolerance)
+}
+
+fn shows_flow(field: Str, flow: F64) -> Bool {
+  not field.starts_with("-") and shows(field, flow, 0.00051)
+}
+
+type Finite = F64 where it.is_finite()
+type Amount = Finite where it >= 0.0
+
+const noon = Reading { time: Moment.epoch() + 12h, stage: 2.0 }
+
+test "a row's time and stage aren't rounded" (hours: u16, micros: u32, stage: Finite) {
+  at = Moment.epoch() + hours * 24h + micros * 1us
+  fields = fields_of(Row { reading: Reading { time: at, stage }, outcome: :no_flow(:out_of_range) })
+  expect time.parse(fields["time"]) == at and fields["stage"].to_float() == stage
+  expect fields["flow"] == "" and fields["steady_flow"] == ""
+}
+
+test "a corrected row shows its own numbers, of any size" (
+  flow: Amount,
+  steady_flow: Amount,
+  rate: Finite,
+  factor: Amount,
+) {
+  outcome: Outcome = :corrected(flow, Correction { steady_flow, rate, factor })
+  fields = fields_of(Row { reading: noon, outcome })
+  expect shows_flow(fields["flow"], flow) and shows_flow(fields["steady_flow"], steady_flow)
+  expect shows(fields["rate"], rate, 0.000051) and shows(fields["correction"], factor, 0.000051)
+  expect (fields["limb"] == "rising") == (rate > 0.0)
+  expect (fields["limb"] == "falling") == (rate < 0.0)
+  expect fields["status"] == "corrected" and fields["reason"] == ""
+}
+
+test "a row after a gap shows the steady flow, of any size, and no rate" (flow: Amount) {
+  fields = fields_of(Row { reading: noon, outcome: :uncorrected(flow, :after_gap) })
+  expect shows_flow(fields["flow"], flow) and fields["steady_flow"] == fields["flow"]
+  expect fields["rate"] == "" and fields["limb"] == "" and fields["correction"] == ""
+  expect fields["status"] == "uncorrected" and fields["reason"] == "after_gap"
+}
