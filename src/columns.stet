@@ -5,6 +5,8 @@ import ./conversion { Row }
 pub const header = "time,stage,flow,limb,correction,steady_flow,rate,status,reason\n"
 
 pub fn line(row: Row) -> Text {
+  claim never panics
+
   rest = match row.outcome {
     :corrected(flow, by) => {
       correction = "{by.factor.to_fixed(4)},{flow_text(by.steady_flow)},{by.rate.to_fixed(4)}"

@@ -69,6 +69,7 @@ pub spec fn rests_on(outcome: Outcome, steady: Steady) -> Bool {
 pub fn Station.convert(self, previous: Reading?, reading: Reading, steady: Steady?) -> Outcome {
   require if previous is some(earlier) { earlier.time < reading.time }
   proved require if steady is some(given) { is_sound(given) }
+  claim never panics
 
   // A rate of rise never spans a gap.
   claim if rate_of(result) is not none {

@@ -126,6 +126,9 @@ fn convert_feed(station: Station, limbs: Limbs, take feed: io.Reader, max_ahead:
     io.Reader.read_line failed _ or io.write_stdout failed _
   }
 
+  // Any other call of the model could end the run by crashing.
+  claim never uses Model except [record.ask_once]
+
   claim never uses Stdout except [Record.start, record.write_row]
   claim never uses record.write_row except [Record.add]
 

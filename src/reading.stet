@@ -17,6 +17,8 @@ spec fn is_remark(line: [u8]) -> Bool {
 
 // Returns none for a line that isn't meant as a reading: a blank one, a comment or the header.
 pub fn parse(line: [u8]) -> Reading? {
+  claim never panics
+
   // No other line is passed over in silence.
   claim (succeeds and result is none) == is_remark(line)
 
