@@ -111,3 +111,46 @@ test "however jagged a rating is, a steady flow is within the flows listed aroun
     expect around.any(step => flow <= F64(Int(step.falling_flow) + step.extra_flow) + 1e-9)
   }
 }
+
+// A limb's points, by their stages in quarters of a meter.
+type Limb = Map<i8, Point> where it.size >= 2
+type Point { flow: u16, rate: u8 }
+
+test "the range is what both limbs cover, and the model answers all across it" (
+  up: Limb,
+  down: Limb,
+  part: u8,
+) {
+  // The limbs never list the same stage, so they're free to cross.
+  var file = "", up_stages = List<F64>(), down_stages = List<F64>()
+  for quarters, point in up {
+    stage = F64(quarters) / 4.0
+    up_stages.push(stage)
+    file.add("rising,{stage},{point.flow},{F64(Int(point.rate) + 1) / 100.0}\n")
+  }
+
+  for quarters, point in down {
+    stage = F64(quarters) / 4.0 + 0.1
+    down_stages.push(stage)
+    file.add("falling,{stage},{point.flow},-{F64(Int(point.rate) + 1) / 100.0}\n")
+  }
+
+  shared_stages = (up_stages + down_stages).filter(stage => {
+    spans(up_stages, stage) and spans(down_stages, stage)
+  })
+
+  [lowest, .., highest] = shared_stages.sorted_by(stage => stage) else {
+    expect refusal(file) == "the limbs have no range of stages in common"
+    return
+  }
+
+  limbs = Limbs.fit(file)
+  expect limbs.stage_range() == StageRange { lowest, highest }
+  for stage in shared_stages + [lowest + (highest - lowest) * F64(part) / 256.0] {
+    expect 0.0 <= steady_at(limbs, stage).flow <= 65535.001
+  }
+}
+
+fn spans(stages: [F64], stage: F64) -> Bool {
+  stages.any(listed => listed <= stage) and stages.any(listed => listed >= stage)
+}

@@ -1,5 +1,5 @@
 #!/usr/bin/env python3
-"""Kills the Go model's process under the built program, $PROGRAM, partway through a flood."""
+"""Kills or stalls the Go model's process under the built program, $PROGRAM, partway through a flood."""
 import contextlib
 import datetime
 import math
@@ -31,14 +31,14 @@ def children(pid):
     return [int(child) for path in lists for child in path.read_text().split()]
 
 
-def kill_model(process):
+def signal_model(process, how):
     """The program's one child is its runtime's launcher, and the model is that child's child."""
     [launcher] = children(process.pid)
     models = children(launcher)
     assert models
     for pid in models:
         with contextlib.suppress(ProcessLookupError):  # One that crashed earlier may be listed.
-            os.kill(pid, signal.SIGKILL)
+            os.kill(pid, how)
 
 
 def undisturbed(readings):
@@ -60,10 +60,10 @@ def crashes_between_readings_change_nothing():
         os.remove("rating.csv")
         for index, reading in enumerate(readings):
             if index % 5 == 0:
-                kill_model(process)
+                signal_model(process, signal.SIGKILL)
                 time.sleep(0.05 * (index % 2))  # The crash may or may not have been noticed yet.
             record += exchange(process, reading)
-        kill_model(process)
+        signal_model(process, signal.SIGKILL)
         record += process.communicate()[0]
     assert record == expected
     assert process.returncode == 0
@@ -83,7 +83,7 @@ def crashes_during_calls_change_nothing():
         while next_kill < len(expected) - 100_000 and process.poll() is None:
             time.sleep(0.001)
             if os.path.getsize("record") >= next_kill:
-                kill_model(process)
+                signal_model(process, signal.SIGKILL)
                 next_kill = os.path.getsize("record") + 30_000
         writer.join()
     assert pathlib.Path("record").read_bytes() == expected
@@ -92,5 +92,26 @@ def crashes_during_calls_change_nothing():
     assert b"the model failed" in pathlib.Path("errors").read_bytes()
 
 
+def a_late_answer_goes_to_no_other_reading():
+    """Stalls the model for one reading. It then wakes, with that reading's calls still to answer."""
+    readings = list(flood(10))
+    expected = undisturbed(readings).splitlines(keepends=True)
+    expected[4] = b",".join(expected[4].split(b",")[:2]) + b",,,,,,no_flow,model_failed\n"
+    with subprocess.Popen(COMMAND, stdin=subprocess.PIPE, stdout=subprocess.PIPE) as process:
+        rows = [process.stdout.readline()]
+        rows += [exchange(process, reading) for reading in readings[:3]]
+        signal_model(process, signal.SIGSTOP)
+        try:
+            time.sleep(0.5)  # Its threads don't all stop at once.
+            rows.append(exchange(process, readings[3]))
+        finally:
+            signal_model(process, signal.SIGCONT)
+        rows += [exchange(process, reading) for reading in readings[4:]]
+        rest = process.communicate()[0]
+    assert rows == expected and rest == b""
+    assert process.returncode == 1
+
+
 crashes_between_readings_change_nothing()
 crashes_during_calls_change_nothing()
+a_late_answer_goes_to_no_other_reading()
