@@ -43,8 +43,8 @@ claim before convert_feed(station, _, feed, max_ahead) {
     and any io.reader_or_stdin returned opened { identical(feed, opened) }
 }
 
-// Nothing else takes a line from the feed or writes a row, so the claims of `convert_feed` are
-// about the whole run.
+// Nothing else reads the feed or writes a row, so the claims of `convert_feed` are about the whole
+// run.
 claim never uses Stdin except [io.reader_or_stdin, next_line]
 claim never uses next_line except [convert_feed]
 claim never uses Stdout except [cli.read, cli.report, convert_feed]
@@ -142,9 +142,10 @@ fn convert_feed(station: Station, limbs: Limbs, take feed: io.Reader, max_ahead:
       last record.write_row(row) returned _ and identical(row.reading, latest)
     }
 
-    invariant is_up_to_date(max_ahead)
-    invariant identical(log.station, station)
     invariant if log.last is none { record.write_row never called }
+
+    // Each line is dealt with before the next is read.
+    invariant is_up_to_date(max_ahead)
 
     line_number += 1
     if convert_line(edit log, limbs, line, Clock.now() + max_ahead) is some(problem) {
