@@ -53,7 +53,7 @@ These are proved of a whole run, whatever the feed holds and whatever the model 
 - Each flow comes from the model's answer for that row's own stage. It's corrected by the Jones formula whenever the row before is in range and within the gap limit, and the formula has an answer.
 - A flow is finite and not negative, and is only given for a stage in the range that the model reported. A stage in that range only goes without one after three attempts to ask the model for it have failed.
 - A rising river is never given less than the steady flow, nor a falling one more.
-- The exit code is only 0 or 1 if the feed was read to its end. No line can crash the code that parses it, converts it or formats its row.
+- Except after `--help`, the exit code is only 0 or 1 if the feed was read to its end. No line can crash the code that parses it, converts it or formats its row.
 
 **Where the proofs stop:**
 - They start from the parsed options, the contents of each line, and the model's answers, and take Stet's reading of a time or a number as right.
