@@ -112,6 +112,20 @@ def a_late_answer_goes_to_no_other_reading():
     assert process.returncode == 1
 
 
+def a_hung_model_does_not_spoil_a_whole_record():
+    readings = list(flood(3))
+    expected = undisturbed(readings)
+    with subprocess.Popen(COMMAND, stdin=subprocess.PIPE, stdout=subprocess.PIPE) as process:
+        record = process.stdout.readline()
+        record += b"".join(exchange(process, reading) for reading in readings)
+        signal_model(process, signal.SIGSTOP)
+        time.sleep(0.5)
+        record += process.communicate()[0]
+    assert record == expected
+    assert process.returncode == 0, process.returncode
+
+
 crashes_between_readings_change_nothing()
 crashes_during_calls_change_nothing()
 a_late_answer_goes_to_no_other_reading()
+a_hung_model_does_not_spoil_a_whole_record()
