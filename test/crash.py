@@ -2,6 +2,7 @@
 """Kills or stalls the Go model's process under the built program, $PROGRAM, partway through a flood."""
 import contextlib
 import datetime
+import itertools
 import math
 import os
 import pathlib
@@ -125,7 +126,53 @@ def a_hung_model_does_not_spoil_a_whole_record():
     assert process.returncode == 0, process.returncode
 
 
+def finish_feed(process):
+    process.stdin.close()
+
+
+def send_bad_line(process):
+    process.stdin.write(b"noise\n")
+    process.stdin.close()
+
+
+def cut_feed_file(process):
+    """The program is blocked on its full output, far from the end of the file."""
+    os.truncate("feed.csv", 0)
+
+
+def close_record(process):
+    process.stdout.close()
+    process.stdin.write(b"1990-01-01T00:00:00Z,-9999\n")
+    process.stdin.flush()
+
+
+def the_exit_code_does_not_depend_on_the_model():
+    """Each way of ending is prompt, and gives README.md's code, with the model dead or hung."""
+    shutil.copy(RATING, "rating.csv")
+    # No row needs the model, so none loses its flow.
+    out_of_range = b"".join(line.split(b",")[0] + b",-9999\n" for line in flood(50_000))
+    endings = [
+        ([], finish_feed, 0),
+        ([], send_bad_line, 1),
+        (["feed.csv"], cut_feed_file, 2),
+        ([], close_record, 3),
+    ]
+    for (feed, end, code), how in itertools.product(endings, [signal.SIGKILL, signal.SIGSTOP]):
+        pathlib.Path("feed.csv").write_bytes(out_of_range)
+        with subprocess.Popen(COMMAND + feed, stdin=subprocess.PIPE, stdout=subprocess.PIPE) as process:
+            process.stdout.readline()
+            signal_model(process, how)
+            time.sleep(0.5)
+            started = time.monotonic()
+            end(process)
+            if not process.stdout.closed:
+                process.stdout.read()
+        seconds = time.monotonic() - started  # The runtime would wait 10 for a hung model.
+        assert process.returncode == code and seconds < 8, (end.__name__, how.name, process.returncode, seconds)
+
+
 crashes_between_readings_change_nothing()
 crashes_during_calls_change_nothing()
 a_late_answer_goes_to_no_other_reading()
+the_exit_code_does_not_depend_on_the_model()
 a_hung_model_does_not_spoil_a_whole_record()
