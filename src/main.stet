@@ -5,6 +5,7 @@ import cli
 import io
 import reopen
 import system
+import tasks
 import ./conversion { Station }
 import ./model { Limbs, Model }
 import ./reading
@@ -157,8 +158,7 @@ fn convert_feed(station: Station, limbs: Limbs, take feed: io.Reader, max_ahead:
   is_complete
 }
 
-fn run(options: Options) -> Bool {
-  limbs = fit(options.rating)
+fn run(options: Options, limbs: Limbs) -> Bool {
   station = Station { gap_limit: options.gap_limit, range: limbs.stage_range() }
   feed = io.reader_or_stdin(options.feed?.path()) catch e { fail Failure.bad_input("{e}") }
   convert_feed(station, limbs, feed, options.max_ahead) catch io.Error(e) {
@@ -166,17 +166,27 @@ fn run(options: Options) -> Bool {
   }
 }
 
-fn main() -> u8 {
-  // These exit codes say that the whole feed was converted.
-  claim if result <= 1 { convert_feed returned _ }
+// Prints the message, and returns the exit code.
+fn Failure.report(self) -> u8 {
+  match self {
+    :bad_input(message) => io.report(2, "loopflow: {system.unquoted_line(message)}")
+    :lost_output(message) => io.report(3, "loopflow: {system.unquoted_line(message)}")
+  }
+}
 
-  options = cli.read<Options>("loopflow") catch e { return cli.report(e) }
-  is_complete = run(options) catch failure {
-    return match failure {
-      :bad_input(message) => io.report(2, "loopflow: {system.unquoted_line(message)}")
-      :lost_output(message) => io.report(3, "loopflow: {system.unquoted_line(message)}")
-    }
+fn main() -> u8 {
+  // The exit codes 0 and 1 say that the whole feed was converted. The one exception is `--help`,
+  // which quits from inside `cli.read`.
+  claim if result <= 1 { convert_feed returned _ }
+  claim before tasks.Exit.quit(code) {
+    if code <= 1 and cli.read<Options> returned _ { convert_feed returned _ }
   }
 
-  if is_complete { 0 } else { 1 }
+  options = cli.read<Options>("loopflow") catch e { return cli.report(e) }
+  limbs = fit(options.rating) catch failure { return failure.report() }
+  exit_code: u8 = (if run(options, limbs) { 0 } else { 1 }) catch failure { failure.report() }
+
+  // Returning would close `limbs`, which waits for the model, and exits with 101 if it has hung.
+  // There's nothing to wait for, since the model saves nothing and no row is buffered.
+  tasks.quit(exit_code)
 }
