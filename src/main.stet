@@ -46,7 +46,8 @@ claim before convert_feed(station, _, feed, max_ahead) {
 
 // Nothing else reads the feed or writes a row, so the claims of `convert_feed` are about the whole
 // run.
-claim never uses Stdin except [io.reader_or_stdin, next_line]
+claim never uses Stdin except [io.reader_or_stdin, io.Reader.read_line]
+claim never uses io.Reader.read_line except [next_line]
 claim never uses next_line except [convert_feed]
 claim never uses Stdout except [cli.read, cli.report, convert_feed]
 
@@ -130,7 +131,9 @@ fn convert_feed(station: Station, limbs: Limbs, take feed: io.Reader, max_ahead:
   // Any other call of the model could end the run by crashing.
   claim never uses Model except [record.ask_once]
 
+  // The header and the rows are all that's written, and by the one call that their claims count.
   claim never uses Stdout except [Record.start, record.write_row]
+  claim never uses Stdout except [io.write_stdout]
   claim never uses record.write_row except [Record.add]
 
   var log = Record.start(station), line_number = 0, is_complete = true

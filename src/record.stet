@@ -21,6 +21,8 @@ pub fn Record.start(station: Station) -> Record {
     text == columns.header.bytes and io.write_stdout never called
   }
 
+  claim if succeeds { io.write_stdout returned _ }
+
   io.write_stdout(columns.header)
   Record { station, last: none }
 }
