@@ -95,6 +95,11 @@ pub fn Station.convert(self, previous: Reading?, reading: Reading, steady: Stead
       and (if reading.stage <= earlier.stage { flow <= given.flow })
   }
 
+  // No rate is taken from a stage that's out of range, such as a sensor's error code.
+  claim if rate_of(result) is not none {
+    previous is some(earlier) and @range.lowest <= earlier.stage <= @range.highest
+  }
+
   // Any other pair of readings in range gives a rate, which comes from those two alone.
   claim if previous is some(earlier) and reading.time - earlier.time <= @gap_limit {
     if flow_of(result) is not none and @range.lowest <= earlier.stage <= @range.highest {
@@ -104,6 +109,17 @@ pub fn Station.convert(self, previous: Reading?, reading: Reading, steady: Stead
 
   // Each flow is the model's steady flow, corrected whenever there's a rate that allows it.
   claim if steady is some(given) { rests_on(result, given) }
+
+  // The reason that's given for leaving a flow uncorrected is true.
+  claim if result is :uncorrected(_, why) {
+    match why {
+      :first_reading => previous is none
+      :after_gap => previous is some(earlier) and reading.time - earlier.time > @gap_limit
+      :after_out_of_range =>
+        previous is some(earlier) and not (@range.lowest <= earlier.stage <= @range.highest)
+      :too_fast(_) => true  // `rests_on` covers this one.
+    }
+  }
 
   // A missing flow is only blamed on the range if the stage is outside it.
   claim (result is :no_flow(:out_of_range))
