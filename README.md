@@ -49,11 +49,12 @@ The exit code is 0 if all went well, 1 if a line was left out or a flow was lost
 ## What's proved
 These are proved of a whole run, whatever the feed holds and whatever the model answers. They're about the rows before they're turned into text.
 - A line that has a time, a comma and a number is a reading. Each reading that's later than the last row, and no more than `--max-ahead` ahead of the clock, is written exactly once, before the next line is read, even if the model fails. There are no other rows, and each is later than all the rows before it.
-- A rate of rise is only given when the row before is within `--gap-limit`, and comes from those two readings alone. A reading after a gap gets the steady flow, marked uncorrected, unless it gets no flow.
+- A rate of rise is only given when the row before is in range and within `--gap-limit`, and comes from those two readings alone. A reading after a gap gets the steady flow, marked uncorrected, unless it gets no flow. The reason that's given for an uncorrected row is true.
 - Each flow comes from the model's answer for that row's own stage. It's corrected by the Jones formula whenever the row before is in range and within the gap limit, and the formula has an answer.
 - A flow is finite and not negative, and is only given for a stage in the range that the model reported. A stage in that range only goes without one after three attempts to ask the model for it have failed.
 - A rising river is never given less than the steady flow, nor a falling one more.
-- Except after `--help`, the exit code is only 0 or 1 if the feed was read to its end. No line can crash the code that parses it, converts it or formats its row.
+- Except after `--help`, the exit code is only 0 or 1 if the feed was read to its end. It's then 1 exactly when a line was left out or a flow was lost to the model.
+- No line can crash the code that parses it, converts it or formats its row.
 
 **Where the proofs stop:**
 - They start from the parsed options, the contents of each line, and the model's answers, and take Stet's reading of a time or a number as right.
@@ -62,4 +63,4 @@ These are proved of a whole run, whatever the feed holds and whatever the model 
 
 **Checked at run time:** each steady flow and k from the model is finite and not negative. An answer that isn't counts as a failure of the model.
 
-**Only tested:** the Go model and its range, reading the options, opening the files and splitting the feed into lines, the text of the rows, the reports on standard error, the choice between exit codes 0 and 1, and rebuilding the model. Whole runs are compared with a plain version of the spec, with short and long gap limits, stages below the datum and long lines. test/crash.py kills the model hundreds of times in 200,000 readings, and expects the same record as without. It also stalls the model, and expects that to cost only the flow that was waiting.
+**Only tested:** the Go model and its range, reading the options, opening the files and splitting the feed into lines, the text of the rows, the reports on standard error, the choice between exit codes 2 and 3, and rebuilding the model. Whole runs are compared with a plain version of the spec, with short and long gap limits, stages below the datum and long lines. test/crash.py kills the model hundreds of times in 200,000 readings, and expects the same record as without. It also stalls the model, and expects that to cost only the flow that was waiting.

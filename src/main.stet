@@ -65,6 +65,13 @@ fn next_line(edit feed: io.Reader) -> List<u8>? {
 
 // Returns what went wrong with this line, if anything did.
 fn convert_line(edit log: Record, limbs: Limbs, line: [u8], horizon: Moment) -> Text? {
+  // It's silent only about a line that isn't meant as a reading, or whose row lost nothing.
+  claim if succeeds {
+    (result is none)
+      == (reading.parse(line) returns none
+        or any record.write_row(row) returned _ { row.outcome is not :no_flow(:model_failed) })
+  }
+
   parsed = reading.parse(line) catch bad { return "left out: {bad.message}" }
   row = log.add(limbs, try parsed, horizon) catch record.Refusal(refusal) {
     return "left out: {refusal.message}"
@@ -128,6 +135,10 @@ fn convert_feed(station: Station, limbs: Limbs, take feed: io.Reader, max_ahead:
     io.Reader.read_line failed _ or io.write_stdout failed _
   }
 
+  // Every line is tried, and the record is called complete exactly when none had a problem.
+  claim after io.Reader.read_line returned some(text) { convert_line(line: text) called }
+  claim if succeeds { result == (convert_line never returned some(_)) }
+
   // Any other call of the model could end the run by crashing.
   claim never uses Model except [record.ask_once]
 
@@ -147,6 +158,8 @@ fn convert_feed(station: Station, limbs: Limbs, take feed: io.Reader, max_ahead:
     }
 
     invariant if log.last is none { record.write_row never called }
+
+    invariant is_complete == (convert_line never returned some(_))
 
     // Each line is dealt with before the next is read.
     invariant is_up_to_date(max_ahead)
@@ -182,7 +195,9 @@ fn main() -> u8 {
   // which quits from inside `cli.read`.
   claim if result <= 1 { convert_feed returned _ }
   claim before tasks.Exit.quit(code) {
-    if code <= 1 and cli.read<Options> returned _ { convert_feed returned _ }
+    if code <= 1 and cli.read<Options> returned _ {
+      last convert_feed returned is_complete and is_complete == (code == 0)
+    }
   }
 
   options = cli.read<Options>("loopflow") catch e { return cli.report(e) }
