@@ -154,3 +154,34 @@ test "the range is what both limbs cover, and the model answers all across it" (
 fn spans(stages: [F64], stage: F64) -> Bool {
   stages.any(listed => listed <= stage) and stages.any(listed => listed >= stage)
 }
+
+const sample: [u8] = embed "../example/rating.csv"
+
+table Typo | text: Str {
+  dropped  | ""
+  zero     | "0"
+  nine     | "9"
+  minus    | "-"
+  point    | "."
+  exponent | "e"
+  comma    | ","
+  line_end | "\n"
+  comment  | "#"
+}
+
+// stet damages no input of a test that runs foreign code, so this test does that itself.
+test "a mistyped rating file is refused, or answers across its range" (typos: [(u16, Typo); 3]) {
+  var file = copy sample
+  for (place, typo) in typos {
+    at = Int(place) % file.size
+    file = concat([file[..at], typo.text, file[at + 1..]])
+    limbs = Limbs.fit(file) catch _ { continue }
+    range = limbs.stage_range()
+    expect range.lowest < range.highest
+    for part in 0..=32 {
+      stage = min(range.lowest + (range.highest - range.lowest) * F64(part) / 32.0, range.highest)
+      steady = steady_at(limbs, stage)
+      expect is_amount(steady.flow) and is_amount(steady.sensitivity)
+    }
+  }
+}

@@ -8,3 +8,17 @@ diff "$example/flows.csv" from_file
 
 cat "$example/feed.csv" | "$PROGRAM" --gap-limit 30m "$example/rating.csv" > from_pipe
 diff "$example/flows.csv" from_pipe
+
+# Through a named pipe, each row comes before the next reading is sent, and the run ends with the
+# pipe's writer.
+mkfifo feed record
+"$PROGRAM" --gap-limit 30m "$example/rating.csv" feed > record &
+exec 3< record 4> feed
+while read -r line; do
+  echo "$line" >&4
+  read -r row <&3
+  echo "$row"
+done < "$example/feed.csv" > from_named_pipe
+exec 4>&-
+wait $!
+diff "$example/flows.csv" from_named_pipe
