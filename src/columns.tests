@@ -14,8 +14,14 @@ fn fields_of(row: Row) -> Map<Text, Text> {
   fields
 }
 
+// The two sides of the point are read apart, since a large number would be rounded again if it were
+// read as one float.
 fn shows(field: Str, number: F64, tolerance: F64) -> Bool {
-  field.to_float() is some(shown) and shown.is_near(number, tolerance)
+  (before, some(digits)) = field.cut('.') else return false
+  sign = if field.starts_with("-") { "-" } else { "" }
+  before.to_float() is some(whole)
+    and "{sign}0.{digits}".to_float() is some(fraction)
+    and fraction.is_near(number - whole, tolerance)
 }
 
 fn shows_flow(field: Str, flow: F64) -> Bool {
@@ -47,6 +53,14 @@ test "a corrected row shows its own numbers, of any size" (
   expect (fields["limb"] == "rising") == (rate > 0.0)
   expect (fields["limb"] == "falling") == (rate < 0.0)
   expect fields["status"] == "corrected" and fields["reason"] == ""
+}
+
+test "a rate whose last place is finer than a float's is rounded correctly" {
+  fields =
+    fields_of(Row { reading: noon, outcome: :uncorrected(1.0, :too_fast(-522734953502.39624)) })
+  expect fields["rate"] == "-522734953502.3962"
+  expect shows(fields["rate"], -522734953502.39624, 0.000051)
+  expect not shows("-522734953502.3963", -522734953502.39624, 0.000051)
 }
 
 test "a row after a gap shows the steady flow, of any size, and no rate" (flow: Amount) {
