@@ -17,12 +17,12 @@ Then give it a gap limit, a rating file and a feed:
     2027-01-05T14:00:00Z,3.06,66.927,,,66.927,,uncorrected,after_gap
     2027-01-05T14:15:00Z,3,61.536,falling,0.9508,64.722,-0.2400,corrected,
 
-A feed that's a file is read to its present end. To follow a live one, use standard input or a named pipe:
+A feed that's a file is read to its present end. To follow a live one, use standard input or a named pipe, which its writer has to keep open:
 
     tail -n +1 -F example/feed.csv | out/loopflow --gap-limit 30m example/rating.csv
 
 ## Input
-Both inputs are CSV, and may have a header, blank lines and `#` comments. Stage is in m, flow in m³/s, and rate of rise in m/h.
+Both inputs are CSV without quotes, with lines that end in LF or CR LF. They may have blank lines, `#` comments, and a header that's spelled exactly as below. Stage is in m, flow in m³/s, and rate of rise in m/h.
 
 - **The feed** has lines of `time,stage`, with RFC 3339 times.
 - **The rating file** has lines of `limb,stage,flow,rate`, as in `falling,3,61.4,-0.25`. The rate is the one at which that flow holds: above 0 on the `rising` limb, and below 0 on the `falling` one. Each limb needs two points or more. The rating's range is the stages that both limbs cover.
@@ -44,7 +44,7 @@ Each row is written as soon as its reading arrives. `correction` is the factor t
 
 A line is left out, and reported on standard error, if it can't be read, isn't later than the last row, or is more than `--max-ahead` (1h by default) ahead of the machine's clock.
 
-The exit code is 0 if all went well, 1 if a line was left out or a flow was lost to the model, 2 if an option is wrong or an input can't be used, and 3 if the record can't be written.
+The exit code is 0 if all went well, 1 if a line was left out or a flow was lost to the model, 2 if an option is wrong or an input can't be used, and 3 if the record can't be written. 101 means that the command itself crashed.
 
 ## What's proved
 These are proved of a whole run, whatever the feed holds and whatever the model answers. They're about the rows before they're turned into text.
@@ -63,4 +63,4 @@ These are proved of a whole run, whatever the feed holds and whatever the model 
 
 **Checked at run time:** each steady flow and k from the model is finite and not negative. An answer that isn't counts as a failure of the model.
 
-**Only tested:** the Go model and its range, reading the options, opening the files and splitting the feed into lines, the text of the rows, the reports on standard error, the choice between exit codes 2 and 3, and rebuilding the model. Whole runs are compared with a plain version of the spec, with short and long gap limits, stages below the datum and long lines. test/crash.py kills the model hundreds of times in 200,000 readings, and expects the same record as without. It also stalls the model, and expects that to cost only the flow that was waiting.
+**Only tested:** the Go model and its range, reading the options, opening the files and splitting the feed into lines, the text of the rows, the reports on standard error, the choice between exit codes 2 and 3, and rebuilding the model. Whole runs are compared with a plain version of the spec, with short and long gap limits, stages below the datum and long lines. test/crash.py kills the model hundreds of times in 200,000 readings, and expects the same record as without. It also stalls the model, and expects that to cost only the flow that was waiting, and not to delay the exit or change its code.
