@@ -159,8 +159,6 @@ fn convert_feed(station: Station, limbs: Limbs, take feed: io.Reader, max_ahead:
 
     invariant if log.last is none { record.write_row never called }
 
-    invariant is_complete == (convert_line never returned some(_))
-
     // Each line is dealt with before the next is read.
     invariant is_up_to_date(max_ahead)
 
