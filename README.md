@@ -42,9 +42,17 @@ Each row is written as soon as its reading arrives. `correction` is the factor t
 | `no_flow` | `out_of_range` | The stage is outside the rating's range. |
 | | `model_failed` | The model failed three times on this reading. |
 
-A line is left out, and reported on standard error, if it can't be read, isn't later than the last row, or is more than `--max-ahead` (1h by default) ahead of the machine's clock.
+A line is left out, and reported on standard error, if it can't be read, isn't later than the last row, or is more than `--max-ahead` (1h by default) ahead of the machine's clock. Raise `--max-ahead` if the machine's clock is behind the logger's, or every reading may be left out.
 
 The exit code is 0 if all went well, 1 if a line was left out or a flow was lost to the model, 2 if an option is wrong or an input can't be used, and 3 if the record can't be written. 101 means that the command itself crashed.
+
+## If the model freezes
+A frozen model hasn't crashed, so it isn't restarted. Each reading in range then waits about 6 seconds and is written as `no_flow` and `model_failed`, and standard error says that the model failed. Kill the model's process, and the flows come back, though the rows already written stay as they are:
+
+    ps -ef | grep '[l]oopflow.foreign'
+    kill -KILL PID
+
+The model is the process whose command is in loopflow.foreign/. Leave both `loopflow` processes alone. The second one starts the model, and without it the command exits with 101.
 
 ## What's proved
 These are proved of a whole run, whatever the feed holds and whatever the model answers. They're about the rows before they're turned into text.
@@ -63,4 +71,4 @@ These are proved of a whole run, whatever the feed holds and whatever the model 
 
 **Checked at run time:** each steady flow and k from the model is finite and not negative. An answer that isn't counts as a failure of the model.
 
-**Only tested:** the Go model and its range, reading the options, opening the files and splitting the feed into lines, the text of the rows, the reports on standard error, the choice between exit codes 2 and 3, and rebuilding the model. Whole runs are compared with a plain version of the spec, with short and long gap limits, stages below the datum and long lines. test/crash.py kills the model hundreds of times in 200,000 readings, and expects the same record as without. It also stalls the model, and expects that to cost only the flow that was waiting, and not to delay the exit or change its code.
+**Only tested:** the Go model and its range, reading the options, opening the files and splitting the feed into lines, the text of the rows, the reports on standard error, the choice between exit codes 2 and 3, and rebuilding the model. Whole runs are compared with a plain version of the spec, with short and long gap limits, stages below the datum and long lines. test/crash.py kills the model hundreds of times in 200,000 readings, and expects the same record as without. It also stalls the model, and expects that to cost only the flow that was waiting, and not to delay the exit or change its code. Killing a stalled model has to bring the flows back.

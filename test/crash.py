@@ -93,8 +93,8 @@ def crashes_during_calls_change_nothing():
     assert b"the model failed" in pathlib.Path("errors").read_bytes()
 
 
-def a_late_answer_goes_to_no_other_reading():
-    """Stalls the model for one reading. It then wakes, with that reading's calls still to answer."""
+def a_stall_costs_only_the_flow_that_was_waiting(cure):
+    """Stalls the model for one reading. It's then killed, or wakes with those calls still to answer."""
     readings = list(flood(10))
     expected = undisturbed(readings).splitlines(keepends=True)
     expected[4] = b",".join(expected[4].split(b",")[:2]) + b",,,,,,no_flow,model_failed\n"
@@ -106,7 +106,7 @@ def a_late_answer_goes_to_no_other_reading():
             time.sleep(0.5)  # Its threads don't all stop at once.
             rows.append(exchange(process, readings[3]))
         finally:
-            signal_model(process, signal.SIGCONT)
+            signal_model(process, cure)
         rows += [exchange(process, reading) for reading in readings[4:]]
         rest = process.communicate()[0]
     assert rows == expected and rest == b""
@@ -173,6 +173,7 @@ def the_exit_code_does_not_depend_on_the_model():
 
 crashes_between_readings_change_nothing()
 crashes_during_calls_change_nothing()
-a_late_answer_goes_to_no_other_reading()
+a_stall_costs_only_the_flow_that_was_waiting(signal.SIGCONT)
+a_stall_costs_only_the_flow_that_was_waiting(signal.SIGKILL)
 the_exit_code_does_not_depend_on_the_model()
 a_hung_model_does_not_spoil_a_whole_record()
