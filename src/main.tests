@@ -3,8 +3,8 @@ import time
 import server/scenarios { CommandResult, becomes_true, run_command, start_command, write_file }
 
 // At a stage of 3, the steady flow is 100 and k is 0.75.
-const rating = "rising,1,20,4\nrising,3,200,4\nrising,5,400,4\n"
-  + "falling,1,5,-1\nfalling,3,50,-1\nfalling,5,100,-1\n"
+const rating = "rising,1,12.5,0.75\nrising,3,125,0.75\nrising,5,250,0.75\n"
+  + "falling,1,6.25,-0.8125\nfalling,3,62.5,-0.8125\nfalling,5,125,-0.8125\n"
 
 const header = "time,stage,flow,limb,correction,steady_flow,rate,status,reason\n"
 const usual = "--gap-limit 30m rating"
@@ -151,7 +151,8 @@ type Sample { after: Duration, depth: F64, padding: Size = 0 }
 
 fn Gauge.rating(self) -> Text {
   (low, high) = (@bed + 1.0, @bed + 5.0)
-  "rising,{low},20,6\nrising,{high},100,6\nfalling,{low},0,-2\nfalling,{high},0,-2\n"
+  "rising,{low},12.5,1.125\nrising,{high},62.5,1.125\n"
+    + "falling,{low},6.25,-1.21875\nfalling,{high},31.25,-1.21875\n"
 }
 
 fn number(field: Str) -> F64 { field.to_float() else panic("the field isn't a number") }

@@ -84,6 +84,30 @@ test "a file that isn't a loop is refused" {
     == "line 1: the numbers here are too extreme to fit"
 }
 
+// One line of a rating file. The sign of its rate gives its limb.
+type Gauging { stage: F64, flow: F64, rate: F64 }
+
+fn file_of(gaugings: [Gauging]) -> Text {
+  gaugings
+    .map(gauging => {
+      limb = if gauging.rate > 0.0 { "rising" } else { "falling" }
+      "{limb},{gauging.stage},{gauging.flow},{gauging.rate}\n"
+    })
+    .join("")
+}
+
+// Raises any flow that's less than half of one at the same or a lower stage, to just that half.
+fn made_plausible(gaugings: [Gauging]) -> List<Gauging> {
+  gaugings.map(gauging => {
+    var flow = gauging.flow
+    for other in gaugings {
+      if other.stage <= gauging.stage { flow = max(flow, other.flow / 2.0) }
+    }
+
+    Gauging { ..gauging, flow }
+  })
+}
+
 type Step { rise: u8, falling_flow: u16, extra_flow: u8, rising_rate: u8, falling_rate: u8 }
 
 test "however jagged a rating is, a steady flow is within the flows listed around it" (
@@ -92,23 +116,22 @@ test "however jagged a rating is, a steady flow is within the flows listed aroun
   rest: List<Step>,
   part: u8,
 ) {
-  steps: List<Step> = [first, second] + rest
-  var file = "", stages = List<F64>(), stage = -1.0
-  for step in steps {
+  var drawn = List<Gauging>(), stage = -1.0
+  for step in [first, second] + rest {
     stage += F64(Int(step.rise) + 1) / 64.0
-    stages.push(stage)
-    file.add(
-      "rising,{stage},{Int(step.falling_flow) + step.extra_flow},{Int(step.rising_rate) + 1}\n"
-    )
-    file.add("falling,{stage},{step.falling_flow},-{Int(step.falling_rate) + 1}\n")
+    (low, high) = (F64(step.falling_flow), F64(Int(step.falling_flow) + step.extra_flow))
+    drawn.push(Gauging { stage, flow: high, rate: F64(step.rising_rate) + 1.0 })
+    drawn.push(Gauging { stage, flow: low, rate: -F64(step.falling_rate) - 1.0 })
   }
 
-  limbs = Limbs.fit(file)
-  for i in 1..steps.size {
-    around = [steps[i - 1], steps[i]]
-    flow = steady_at(limbs, stages[i - 1] + (stages[i] - stages[i - 1]) * F64(part) / 256.0).flow
-    expect around.any(step => flow >= F64(step.falling_flow) - 1e-9)
-    expect around.any(step => flow <= F64(Int(step.falling_flow) + step.extra_flow) + 1e-9)
+  gaugings = made_plausible(drawn)
+  limbs = Limbs.fit(file_of(gaugings))
+  for i in 2..gaugings.size by 2 {
+    around = gaugings[i - 2..i + 2]
+    (below, above) = (gaugings[i - 2].stage, gaugings[i].stage)
+    flow = steady_at(limbs, below + (above - below) * F64(part) / 256.0).flow
+    expect around.any(listed => flow >= listed.flow - 1e-9)
+    expect around.any(listed => flow <= listed.flow + 1e-9)
   }
 }
 
@@ -116,25 +139,24 @@ test "however jagged a rating is, a steady flow is within the flows listed aroun
 type Limb = Map<i8, Point> where it.size >= 2
 type Point { flow: u16, rate: u8 }
 
+fn gaugings_of(limb: Limb, offset: F64, sign: F64) -> List<Gauging> {
+  limb.map((quarters, point) => Gauging {
+    stage: F64(quarters) / 4.0 + offset,
+    flow: F64(point.flow),
+    rate: sign * (F64(point.rate) + 1.0) / 100.0,
+  })
+}
+
 test "the range is what both limbs cover, and the model answers all across it" (
   up: Limb,
   down: Limb,
   part: u8,
 ) {
   // The limbs never list the same stage, so they're free to cross.
-  var file = "", up_stages = List<F64>(), down_stages = List<F64>()
-  for quarters, point in up {
-    stage = F64(quarters) / 4.0
-    up_stages.push(stage)
-    file.add("rising,{stage},{point.flow},{F64(Int(point.rate) + 1) / 100.0}\n")
-  }
-
-  for quarters, point in down {
-    stage = F64(quarters) / 4.0 + 0.1
-    down_stages.push(stage)
-    file.add("falling,{stage},{point.flow},-{F64(Int(point.rate) + 1) / 100.0}\n")
-  }
-
+  (ups, downs) =
+    (gaugings_of(up, offset: 0.0, sign: 1.0), gaugings_of(down, offset: 0.1, sign: -1.0))
+  file = file_of(made_plausible(ups + downs))
+  (up_stages, down_stages) = (ups.map(listed => listed.stage), downs.map(listed => listed.stage))
   shared_stages = (up_stages + down_stages).filter(stage => {
     spans(up_stages, stage) and spans(down_stages, stage)
   })

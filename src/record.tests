@@ -6,7 +6,8 @@ import system { FakeLog, FakeStdout }
 with Log = FakeLog.new(), Stdout, Console = FakeStdout.new()
 
 // The steady flow is 10 * stage, and k is 0.75.
-const rating = "rising,1,20,4\nrising,5,100,4\nfalling,1,5,-1\nfalling,5,25,-1\n"
+const rating =
+  "rising,1,12.5,0.75\nrising,5,62.5,0.75\n" + "falling,1,6.25,-0.8125\nfalling,5,31.25,-0.8125\n"
 
 const horizon = Moment.epoch() + 24h * 365
 
