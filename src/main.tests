@@ -133,6 +133,56 @@ test "it doesn't start without a rating, a feed and a gap limit" with scenarios 
   })
 }
 
+const example: [u8] = embed "../example/rating.csv"
+
+fn run_with_rating(contents: [u8], feed: [u8]) -> CommandResult {
+  write_file("rating", contents)
+  run_command(usual, input: feed)
+}
+
+fn refused_rating(large: Int, small: Int) -> CommandResult {
+  CommandResult {
+    exit_code: 2,
+    stderr: "loopflow: rating: line {large} has more than twice the flow of line {small}, "
+      + "whose stage is the same or higher\n",
+  }
+}
+
+test "a rating with a mistyped flow gives no record" with scenarios {
+  (right, wrong, large, small) = each(
+    ("falling,3,61.4", "falling,3.01,614", 12, 7),
+    ("rising,3,70.9", "rising,3,709", 6, 12),
+    ("rising,5,157.3", "rising,5,1573", 8, 14),
+  )
+
+  with_tool(() => {
+    expect run_with_rating(example.replace(right, wrong), dated(["06:00:00Z,2.9", "06:15:00Z,3"]))
+      == refused_rating(large, small)
+  })
+}
+
+test "a rating whose flow sinks by small steps gives no record" with scenarios {
+  sinking = "rising,1,100,0.5\nrising,2,60,0.5\nrising,3,45,0.5\n"
+    + "falling,1,80,-0.5\nfalling,2,55,-0.5\nfalling,3,40,-0.5\n"
+  with_tool(() => {
+    expect run_with_rating(sinking, dated(["06:00:00Z,2.9", "06:15:00Z,3"])) == refused_rating(1, 3)
+  })
+}
+
+test "a rating may have scatter, and one flow that's exactly twice another" with scenarios {
+  scattered = "rising,1,20,0.5\nrising,2,62,0.5\nrising,2.1,60,0.5\nrising,3,120,0.5\n"
+    + "falling,1,10,-0.5\nfalling,3,80,-0.5"
+  feed = dated(["06:00:00Z,1", "07:00:00Z,2.75", "07:30:00Z,3"]) + "# logger stop"
+  rows = dated([
+    "06:00:00Z,1,15.811,,,15.811,,uncorrected,first_reading",
+    "07:00:00Z,2.75,81.889,,,81.889,,uncorrected,after_gap",
+    "07:30:00Z,3,120.000,rising,1.1767,101.980,0.5000,corrected,",
+  ])
+  with_tool(() => {
+    expect run_with_rating(scattered, feed) == CommandResult { stdout: header + rows }
+  })
+}
+
 test "it stops when the record can't be written" with scenarios {
   with_tool(() => {
     process = start_command(usual)
