@@ -177,6 +177,50 @@ fn spans(stages: [F64], stage: F64) -> Bool {
   stages.any(listed => listed <= stage) and stages.any(listed => listed >= stage)
 }
 
+// Few values, so that stages often tie, and flows are often 0 or exactly twice another. A point's
+// flow is its stage plus its scatter, and the points are in no order.
+type SmallStage = Int where 0 <= it <= 5
+type Scatter = Int where 0 <= it <= 6
+type SmallLimb = Map<SmallStage, Scatter> where it.size >= 2
+
+test "a rating is refused exactly when a flow is over twice one at the same or a higher stage" (
+  up: SmallLimb,
+  down: SmallLimb,
+) {
+  ups = up.map((stage, more) => Gauging { stage: F64(stage), flow: F64(stage + more), rate: 1.0 })
+  downs =
+    down.map((stage, more) => Gauging { stage: F64(stage), flow: F64(stage + more), rate: -1.0 })
+  gaugings = ups + downs
+  refused = refusal(file_of(gaugings))
+
+  // A file that has another fault is refused for that one.
+  if down.any((stage, more) => up.get(stage) is some(rising_more) and more > rising_more) {
+    expect refused is some(why)
+      and why.ends_with("the falling limb carries more than the rising one")
+    return
+  }
+
+  if ups.all(a => downs.all(b => a.stage <= b.stage))
+      or ups.all(a => downs.all(b => a.stage >= b.stage)) {
+    expect refused == "the limbs have no range of stages in common"
+    return
+  }
+
+  var messages = List<Text>()
+  for i, one in gaugings {
+    for j, other in gaugings {
+      if one.stage <= other.stage and one.flow > 2.0 * other.flow {
+        messages.push(
+          "line {i + 1} has more than twice the flow of line {j + 1}, "
+            + "whose stage is the same or higher"
+        )
+      }
+    }
+  }
+
+  expect if refused is some(why) { messages.has(why) } else { messages.is_empty() }
+}
+
 const sample: [u8] = embed "../example/rating.csv"
 
 table Typo | text: Str {
