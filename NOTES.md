@@ -1,7 +1,6 @@
 # Notes
 
 ## Open questions
-- **Should a rating that's unlikely to be right be refused?** One that lists a stage with more flow on the falling limb is, but only if both limbs list that very stage. Otherwise, where the fitted limbs meet or cross, the steady flow is their mean and the correction is 1. So in example/rating.csv, `falling,3,614,-0.25` is refused, while `falling,3.01,614,-0.25` gives five times the true flow with no warning. Limbs that cross everywhere, and flows that drop as the stage rises, are accepted too. A stricter check needs a tolerance, or it would refuse the scatter of real gaugings.
 - **Should a correction have a limit?** It has none, and the rate isn't smoothed. With example/rating.csv, 1 cm of noise between readings a second apart gives four times the steady flow, marked `corrected`. A rate far beyond those in the rating file could be marked `too_fast` instead.
 - **Is a last line with no line ending a reading?** It counts as one, since many files end that way. But if the feed's writer dies partway through a line, `3.85` may be read as `3.`, and the last row is wrong with no warning. The line could be left out and reported instead.
 
@@ -13,13 +12,16 @@
 5. Each reading is written exactly once and in timestamp order, even across a restart of the model.
 6. A crash of the model doesn't cost the station the rest of its record.
 7. A rising river is never given less than the steady flow, nor a falling one more.
+8. No flow comes from a rating in which a point has more than twice the flow of one at the same or a higher stage.
 
 ## Other rules
 - Readings that are exactly the gap limit apart give a rate.
 - Of two readings with the same time, the first is kept. Times are kept to the microsecond, and written in UTC. A leap second counts as the second after it.
 - A line that's left out plays no part in any rate. A reading that the model failed on still does.
 - A report on standard error quotes at most the first 1,000 bytes of its line.
-- A rating file is refused if a limb lists a stage twice.
+- A rating file is refused if a limb lists a stage twice, or if both limbs list a stage and the falling one has more flow there. A flow that's more than twice another is only reported if the file has no other fault.
+- A flow of 0 is compared like any other, so every point at the same or a lower stage has to have a flow of 0 too.
+- Where the fitted limbs meet or cross, the steady flow is their mean and the correction is 1.
 - The model has 2 seconds for each attempt, including any rebuild. The command doesn't wait for it when the run ends.
 - A frozen model hasn't crashed, and isn't restarted.
 - A late reading is left out and reported. Readings are never held back to be sorted.

@@ -27,6 +27,8 @@ Both inputs are CSV without quotes, with lines that end in LF or CR LF. They may
 - **The feed** has lines of `time,stage`, with RFC 3339 times.
 - **The rating file** has lines of `limb,stage,flow,rate`, as in `falling,3,61.4,-0.25`. The rate is the one at which that flow holds: above 0 on the `rising` limb, and below 0 on the `falling` one. Each limb needs two points or more. The rating's range is the stages that both limbs cover.
 
+A rating file is refused if any point has more than twice the flow of another at the same stage or a higher one. That's any two points, on either limb, in the rating's range or not, and the message names the lines of one such pair. Exactly twice is accepted. No check can find every slip: smaller mistakes, a wrong flow at either end that has nothing to be compared with, and swapped limbs can still pass.
+
 The model (looprating/) fits a smooth curve through each limb's points. At a stage, it finds the steady flow and the k for which the Jones formula, flow = steady flow × √(1 + k × rate), gives both limbs.
 
 ## Output
@@ -71,4 +73,4 @@ These are proved of a whole run, whatever the feed holds and whatever the model 
 
 **Checked at run time:** each steady flow and k from the model is finite and not negative. An answer that isn't counts as a failure of the model.
 
-**Only tested:** the Go model and its range, reading the options, opening the files and splitting the feed into lines, the text of the rows, the reports on standard error, the choice between exit codes 2 and 3, and rebuilding the model. Whole runs are compared with a plain version of the spec, with short and long gap limits, stages below the datum and long lines. test/crash.py kills the model hundreds of times in 200,000 readings, and expects the same record as without. It also stalls the model, and expects that to cost only the flow that was waiting, and not to delay the exit or change its code. Killing a stalled model has to bring the flows back.
+**Only tested:** the Go model and its range, refusing a rating file, reading the options, opening the files and splitting the feed into lines, the text of the rows, the reports on standard error, the choice between exit codes 2 and 3, and rebuilding the model. Whole runs are compared with a plain version of the spec, with short and long gap limits, stages below the datum and long lines. test/crash.py kills the model hundreds of times in 200,000 readings, and expects the same record as without. It also stalls the model, and expects that to cost only the flow that was waiting, and not to delay the exit or change its code. Killing a stalled model has to bring the flows back.

@@ -6,6 +6,7 @@
 package looprating
 
 import (
+	"cmp"
 	"errors"
 	"fmt"
 	"math"
@@ -47,14 +48,18 @@ func Fit(file []byte) (*Rating, error) {
 	if r.Lowest >= r.Highest {
 		return nil, errors.New("the limbs have no range of stages in common")
 	}
+	points := slices.Concat(rising, falling)
 	// Numbers that overflow are better found now than at the crest of a flood.
-	for _, p := range slices.Concat(rising, falling) {
+	for _, p := range points {
 		if !r.Covers(p.stage) {
 			continue
 		}
 		if flow, sensitivity := r.Steady(p.stage); !isFinite(flow) || !isFinite(sensitivity) {
 			return nil, fmt.Errorf("line %d: the numbers here are too extreme to fit", p.line)
 		}
+	}
+	if err := checkFlows(points); err != nil {
+		return nil, err
 	}
 	return r, nil
 }
@@ -68,6 +73,27 @@ func checkLoop(rising, falling []point) error {
 	for _, p := range falling {
 		if flow, listed := risingFlows[p.stage]; listed && p.flow > flow {
 			return fmt.Errorf("line %d: the falling limb carries more than the rising one", p.line)
+		}
+	}
+	return nil
+}
+
+// checkFlows refuses a point with more than twice the flow of one at the same or a higher stage.
+// That's beyond the scatter of gaugings, so one of the two is likely to be mistyped.
+func checkFlows(points []point) error {
+	// Within a stage the larger flow comes first, so that the smaller is compared with it.
+	sorted := slices.SortedStableFunc(slices.Values(points), func(a, b point) int {
+		return cmp.Or(cmp.Compare(a.stage, b.stage), cmp.Compare(b.flow, a.flow))
+	})
+	largest := sorted[0]
+	for _, p := range sorted[1:] {
+		if largest.flow > 2*p.flow {
+			return fmt.Errorf(
+				"line %d has more than twice the flow of line %d, whose stage is the same or higher",
+				largest.line, p.line)
+		}
+		if p.flow > largest.flow {
+			largest = p
 		}
 	}
 	return nil

@@ -11,6 +11,10 @@ fn refusal(file: Str) -> Text? {
   none
 }
 
+fn over_twice(large: Int, small: Int) -> Text {
+  "line {large} has more than twice the flow of line {small}, whose stage is the same or higher"
+}
+
 const rising = "rising,1,12,0.5\nrising,3,120,0.5\n"
 const falling = "falling,1,8,-0.5\nfalling,3,80,-0.5\n"
 
@@ -71,6 +75,11 @@ table BadLine | line: Str          | message: Str {
 test "a bad line is refused by its number" {
   bad = each(BadLine.all)
   expect refusal(rising + falling + bad.line) == "line 5: {bad.message}"
+}
+
+test "a flow is compared with the others even if it's outside the range" {
+  expect refusal(rising + falling + "rising,9,59,0.5") == over_twice(2, 5)
+  expect refusal(rising + falling + "falling,0,17,-0.5") == over_twice(5, 3)
 }
 
 test "a file that isn't a loop is refused" {
@@ -210,10 +219,7 @@ test "a rating is refused exactly when a flow is over twice one at the same or a
   for i, one in gaugings {
     for j, other in gaugings {
       if one.stage <= other.stage and one.flow > 2.0 * other.flow {
-        messages.push(
-          "line {i + 1} has more than twice the flow of line {j + 1}, "
-            + "whose stage is the same or higher"
-        )
+        messages.push(over_twice(i + 1, j + 1))
       }
     }
   }
