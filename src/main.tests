@@ -183,6 +183,48 @@ test "a rating may have scatter, and one flow that's exactly twice another" with
   })
 }
 
+test "a torn last line on standard input is left out" with scenarios {
+  with_tool(() => {
+    feed = dated(["06:00:00Z,3.8"]) + "1999-03-01T06:15:00Z,3."
+    expect run_with_rating(example, feed) == CommandResult {
+      exit_code: 1,
+      stdout: header + dated(["06:00:00Z,3.8,96.813,,,96.813,,uncorrected,first_reading"]),
+      stderr: "loopflow: line 2: left out: it has no line ending: \"1999-03-01T06:15:00Z,3.\"\n",
+    }
+  })
+}
+
+test "a CR alone doesn't end a file's last line" with scenarios {
+  with_tool(() => {
+    write_file("rating", example)
+    ended = dated(["06:00:00Z,3.8\r", "06:15:00Z,3.85\r"])
+    write_file("feed", "time,stage\r\n{ended}1999-03-01T06:30:00Z,3.9\r")
+    run = run_command("{usual} feed")
+    expect run.exit_code == 1
+    expect run.stderr.starts_with("loopflow: line 4: left out: it has no line ending: ")
+    expect run.stdout
+      == header + dated([
+        "06:00:00Z,3.8,96.813,,,96.813,,uncorrected,first_reading",
+        "06:15:00Z,3.85,102.893,rising,1.0395,98.985,0.2000,corrected,",
+      ])
+  })
+}
+
+test "a line that's still arriving is waited for" with scenarios {
+  with_tool(() => {
+    process = start_command(usual)
+    for piece in ["1999-03-01T06:00:00Z,3.", "85", "\r"] {
+      process.type_text(piece)
+      expect process.wait_for_exit(48h) is none and process.stdout() == header
+    }
+
+    process.type_text("\n")
+    expect becomes_true(1s, () => process.stdout().contains("Z,3.85,"))
+    process.close_input()
+    expect process.wait_for_exit(1s) == 0
+  })
+}
+
 test "it stops when the record can't be written" with scenarios {
   with_tool(() => {
     process = start_command(usual)

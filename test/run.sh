@@ -22,3 +22,12 @@ done < "$example/feed.csv" > from_named_pipe
 exec 4>&-
 wait $!
 diff "$example/flows.csv" from_named_pipe
+
+# If the pipe's writer stops partway through a line, that line is left out.
+{ cat "$example/feed.csv"; printf '2027-01-05T14:30:00Z,2.'; } > feed &
+code=0
+"$PROGRAM" --gap-limit 30m "$example/rating.csv" feed > from_torn_pipe 2> errors || code=$?
+wait $!
+diff "$example/flows.csv" from_torn_pipe
+test $code = 1
+grep -q 'line 8: left out: it has no line ending' errors
