@@ -353,3 +353,54 @@ test "any feed gives the record that the spec describes" (tick: Tick, bed: Bed, 
 
   Gauge { gap_limit: 30 * tick.length, bed: F64(bed) }.expect_record(samples)
 }
+
+type Kind = reading | noise | blank | comment | heading
+
+fn Kind.line(self, minute: Int) -> Text {
+  match self {
+    :reading => "{Moment.epoch() + minute * 1m},3.85"
+    :noise => "noise"
+    :blank => ""
+    :comment => "# gauge 4"
+    :heading => "time,stage"
+  }
+}
+
+table Ending | text: Str {
+  lf         | "\n"
+  cr_lf      | "\r\n"
+  cr_cr_lf   | "\r\r\n"
+}
+
+test "wherever a feed stops, its rows are those of the lines that were ended" (
+  lines: List<(Kind, Ending)>,
+  last: Kind,
+  lost_bytes: u8,
+) with scenarios {
+  (mark, source) = (each("", "\u{feff}"), each("", "feed"))
+  var ended: Text = mark
+  for minute, line in lines { ended.add(line.0.line(minute) + line.1.text) }
+  whole = last.line(lines.size) + "\r"
+  torn = whole[..whole.size - Int(lost_bytes) % (whole.size + 1)]
+
+  with_tool(() => {
+    var runs = List<CommandResult>()
+    for feed in [ended, ended + torn] {
+      write_file("feed", feed)
+      runs.push(run_command("{usual} {source}", input: if source == "" { feed } else { "" }))
+    }
+
+    (before, after) = (runs[0], runs[1])
+    expect before.stdout.lines().size == 1 + lines.count(line => line.0 is :reading)
+    expect before.stderr.lines().size == lines.count(line => line.0 is :noise)
+    if torn.is_blank() or torn.starts_with("#") or torn.trim() == "time,stage" {
+      expect after == before
+      return
+    }
+
+    expect after.exit_code == 1 and after.stdout == before.stdout
+    report = "loopflow: line {lines.size + 1}: left out: it has no line ending: "
+    expect after.stderr.starts_with(before.stderr + report)
+    expect after.stderr.lines().size == before.stderr.lines().size + 1
+  })
+}
