@@ -2,7 +2,6 @@
 
 ## Open questions
 - **Should a correction have a limit?** It has none, and the rate isn't smoothed. With example/rating.csv, 1 cm of noise between readings a second apart gives four times the steady flow, marked `corrected`. A rate far beyond those in the rating file could be marked `too_fast` instead.
-- **Is a last line with no line ending a reading?** It counts as one, since many files end that way. But if the feed's writer dies partway through a line, `3.85` may be read as `3.`, and the last row is wrong with no warning. The line could be left out and reported instead.
 
 ## Rules that must always hold
 1. A rate of rise never spans a gap: it comes only from two readings that are no further apart than the gap limit.
@@ -13,10 +12,12 @@
 6. A crash of the model doesn't cost the station the rest of its record.
 7. A rising river is never given less than the steady flow, nor a falling one more.
 8. No flow comes from a rating in which a point has more than twice the flow of one at the same or a higher stage.
+9. No row comes from a line that wasn't ended.
 
 ## Other rules
 - Readings that are exactly the gap limit apart give a rate.
 - Of two readings with the same time, the first is kept. Times are kept to the microsecond, and written in UTC. A leap second counts as the second after it.
+- A last line with no ending is reported for that, even if it has another fault too. Part of the header, such as `time,st`, isn't the header.
 - A line that's left out plays no part in any rate. A reading that the model failed on still does.
 - A report on standard error quotes at most the first 1,000 bytes of its line.
 - A rating file is refused if a limb lists a stage twice, or if both limbs list a stage and the falling one has more flow there. A flow that's more than twice another is only reported if the file has no other fault.

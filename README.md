@@ -24,8 +24,8 @@ A feed that's a file is read to its present end. To follow a live one, use stand
 ## Input
 Both inputs are CSV without quotes, with lines that end in LF or CR LF. They may have blank lines, `#` comments, and a header that's spelled exactly as below. Stage is in m, flow in m³/s, and rate of rise in m/h.
 
-- **The feed** has lines of `time,stage`, with RFC 3339 times.
-- **The rating file** has lines of `limb,stage,flow,rate`, as in `falling,3,61.4,-0.25`. The rate is the one at which that flow holds: above 0 on the `rising` limb, and below 0 on the `falling` one. Each limb needs two points or more. The rating's range is the stages that both limbs cover.
+- **The feed** has lines of `time,stage`, with RFC 3339 times. A last line with no LF isn't a reading, however whole it looks, since the feed may have stopped partway through it. A CR alone doesn't end it. A live line that's still arriving is waited for. A blank line, a comment or the header needs no ending.
+- **The rating file** has lines of `limb,stage,flow,rate`, as in `falling,3,61.4,-0.25`. The rate is the one at which that flow holds: above 0 on the `rising` limb, and below 0 on the `falling` one. Each limb needs two points or more, and the last line needs no ending. The rating's range is the stages that both limbs cover.
 
 A rating file is refused if any point has more than twice the flow of another at the same stage or a higher one. That's any two points, on either limb, in the rating's range or not, and the message names the lines of one such pair. Exactly twice is accepted. No check can find every slip: smaller mistakes, a wrong flow at either end that has nothing to be compared with, and swapped limbs can still pass.
 
@@ -44,7 +44,7 @@ Each row is written as soon as its reading arrives. `correction` is the factor t
 | `no_flow` | `out_of_range` | The stage is outside the rating's range. |
 | | `model_failed` | The model failed three times on this reading. |
 
-A line is left out, and reported on standard error, if it can't be read, isn't later than the last row, or is more than `--max-ahead` (1h by default) ahead of the machine's clock. Raise `--max-ahead` if the machine's clock is behind the logger's, or every reading may be left out.
+A line is left out, and reported on standard error, if it has no line ending, can't be read, isn't later than the last row, or is more than `--max-ahead` (1h by default) ahead of the machine's clock. Raise `--max-ahead` if the machine's clock is behind the logger's, or every reading may be left out.
 
 The exit code is 0 if all went well, 1 if a line was left out or a flow was lost to the model, 2 if an option is wrong or an input can't be used, and 3 if the record can't be written. 101 means that the command itself crashed.
 
@@ -58,7 +58,8 @@ The model is the process whose command is in loopflow.foreign/. Leave both `loop
 
 ## What's proved
 These are proved of a whole run, whatever the feed holds and whatever the model answers. They're about the rows before they're turned into text.
-- A line that has a time, a comma and a number is a reading. Each reading that's later than the last row, and no more than `--max-ahead` ahead of the clock, is written exactly once, before the next line is read, even if the model fails. There are no other rows, and each is later than all the rows before it.
+- A line that has a time, a comma and a number is a reading if it was found to have an ending, and no row comes from any other line. Finding the ending is only tested.
+- Each reading that's later than the last row, and no more than `--max-ahead` ahead of the clock, is written exactly once, before the next line is read, even if the model fails. There are no other rows, and each is later than all the rows before it.
 - A rate of rise is only given when the row before is in range and within `--gap-limit`, and comes from those two readings alone. A reading after a gap gets the steady flow, marked uncorrected, unless it gets no flow. The reason that's given for an uncorrected row is true.
 - Each flow comes from the model's answer for that row's own stage. It's corrected by the Jones formula whenever the row before is in range and within the gap limit, and the formula has an answer.
 - A flow is finite and not negative, and is only given for a stage in the range that the model reported. A stage in that range only goes without one after three attempts to ask the model for it have failed.
@@ -67,10 +68,10 @@ These are proved of a whole run, whatever the feed holds and whatever the model 
 - No line can crash the code that parses it, converts it or formats its row.
 
 **Where the proofs stop:**
-- They start from the parsed options, the contents of each line, and the model's answers, and take Stet's reading of a time or a number as right.
+- They start from the parsed options, the contents of each line and whether it was ended, and the model's answers, and take Stet's reading of a time or a number as right.
 - An attempt that crashes counts as a failed one, whether or not it reached the model. So they don't say that a sound model's attempts succeed.
 - They end where a row's text is handed to standard output, and don't say what that text is.
 
 **Checked at run time:** each steady flow and k from the model is finite and not negative. An answer that isn't counts as a failure of the model.
 
-**Only tested:** the Go model and its range, refusing a rating file, reading the options, opening the files and splitting the feed into lines, the text of the rows, the reports on standard error, the choice between exit codes 2 and 3, and rebuilding the model. Whole runs are compared with a plain version of the spec, with short and long gap limits, stages below the datum and long lines. test/crash.py kills the model hundreds of times in 200,000 readings, and expects the same record as without. It also stalls the model, and expects that to cost only the flow that was waiting, and not to delay the exit or change its code. Killing a stalled model has to bring the flows back.
+**Only tested:** the Go model and its range, refusing a rating file, reading the options, opening the files, splitting the feed into lines and finding their endings, the text of the rows, the reports on standard error, the choice between exit codes 2 and 3, and rebuilding the model. Whole runs are compared with a plain version of the spec, with short and long gap limits, stages below the datum and long lines. test/crash.py kills the model hundreds of times in 200,000 readings, and expects the same record as without. It also stalls the model, and expects that to cost only the flow that was waiting, and not to delay the exit or change its code. Killing a stalled model has to bring the flows back.

@@ -8,7 +8,7 @@ import system
 import tasks
 import ./conversion { Station }
 import ./model { Limbs, Model }
-import ./reading
+import ./reading { Line }
 import ./record { Record }
 
 // Converts river stage to flow, corrected for the rate of rise.
@@ -59,12 +59,29 @@ fn fit(rating: cli.File) -> Limbs {
   }
 }
 
-fn next_line(edit feed: io.Reader) -> List<u8>? {
-  feed.read_line() catch e { fail Failure.bad_input("{e}") }
+fn next_line(edit feed: io.Reader) -> Line? {
+  // It hands on each line that it reads, as it was read.
+  claim io.Reader.read_line.calls.size == 1
+  claim if succeeds {
+    match result {
+      some(line) => last io.Reader.read_line returned some(text) and text == line.text
+      none => last io.Reader.read_line returned none
+    }
+  } else {
+    io.Reader.read_line failed _
+  }
+
+  start = feed.position()
+  text = try (feed.read_line() catch e { fail Failure.bad_input("{e}") })
+
+  // `read_line` doesn't say whether it found an ending, but what it dropped does. That's 1 byte for
+  // LF or 2 for CR LF, and 3 more for a byte-order mark. It keeps a CR that has no LF.
+  dropped = feed.position() - start - text.size
+  Line { text, is_ended: dropped is 1 | 2 | 4 | 5 }
 }
 
 // Returns what went wrong with this line, if anything did.
-fn convert_line(edit log: Record, limbs: Limbs, line: [u8], horizon: Moment) -> Text? {
+fn convert_line(edit log: Record, limbs: Limbs, line: Line, horizon: Moment) -> Text? {
   // It's silent only about a line that isn't meant as a reading, or whose row lost nothing.
   claim if succeeds {
     (result is none)
@@ -83,11 +100,11 @@ fn convert_line(edit log: Record, limbs: Limbs, line: [u8], horizon: Moment) -> 
 // The reading on the line that was read last, if it has one, needs nothing more: the record has
 // reached its time, or it's too far ahead of the clock as it stood once that line had arrived.
 spec fn is_up_to_date(max_ahead: Lead) -> Bool {
-  if last io.Reader.read_line returned some(line) and reading.parse(line) returns some(parsed) {
+  if last next_line returned some(line) and reading.parse(line) returns some(parsed) {
     (last record.write_row(row) returned _ and parsed.time <= row.reading.time)
       or (last Clock.now returned now
         and parsed.time > now + max_ahead
-        and after io.Reader.read_line returned _ { Clock.now called })
+        and after next_line returned _ { Clock.now called })
   }
 }
 
@@ -100,16 +117,19 @@ fn convert_feed(station: Station, limbs: Limbs, take feed: io.Reader, max_ahead:
 
   // Each row is for the reading on the line that has just been read, and isn't from the future.
   claim before record.write_row(row) {
-    last io.Reader.read_line returned some(line)
+    last next_line returned some(line)
       and reading.parse(line) returns some(parsed)
       and identical(row.reading, parsed)
       and last Clock.now returned now
       and parsed.time <= now + max_ahead
   }
 
-  // No reading is passed over. With the claim above, one that's later than the last row, and not
+  // No row comes from a line that wasn't ended.
+  claim before record.write_row { last next_line returned some(line) and line.is_ended }
+
+  // No reading is passed over. With the claims above, one that's later than the last row, and not
   // from the future, has its own row before the next line is read.
-  claim before io.Reader.read_line { is_up_to_date(max_ahead) }
+  claim before next_line { is_up_to_date(max_ahead) }
 
   // Each reading is judged by this station's limits, against the row that was written before it.
   // So all that `Record.add` claims is true of the record.
@@ -130,13 +150,13 @@ fn convert_feed(station: Station, limbs: Limbs, take feed: io.Reader, max_ahead:
 
   // It only stops at the end of the feed, or when the feed or the record can't be used.
   claim if succeeds {
-    last io.Reader.read_line returned none
+    last next_line returned none
   } else {
-    io.Reader.read_line failed _ or io.write_stdout failed _
+    next_line failed _ or io.write_stdout failed _
   }
 
   // Every line is tried, and the record is called complete exactly when none had a problem.
-  claim after io.Reader.read_line returned some(text) { convert_line(line: text) called }
+  claim after next_line returned some(given) { convert_line(line: given) called }
   claim if succeeds { result == (convert_line never returned some(_)) }
 
   // Any other call of the model could end the run by crashing.
@@ -164,7 +184,8 @@ fn convert_feed(station: Station, limbs: Limbs, take feed: io.Reader, max_ahead:
 
     line_number += 1
     if convert_line(edit log, limbs, line, Clock.now() + max_ahead) is some(problem) {
-      Log.line("loopflow: line {line_number}: {system.unquoted_line(problem)}: {line.utf8_lossy()}")
+      text = line.text.utf8_lossy()
+      Log.line("loopflow: line {line_number}: {system.unquoted_line(problem)}: {text}")
       is_complete = false
     }
   }

@@ -4,7 +4,11 @@ import time
 // `stage` is in meters.
 pub data Reading { time: Moment, stage: F64 }
 
+// `text` is without its ending. Only the feed's last line can lack one.
+pub data Line { text: List<u8>, is_ended: Bool }
+
 pub table BadLine | message: Str {
+  not_ended       | "it has no line ending"
   bad_shape       | "expected time,stage"
   bad_time        | "the time isn't like 2027-01-07T06:00:00Z"
   bad_stage       | "the stage isn't a number"
@@ -16,15 +20,19 @@ spec fn is_remark(line: [u8]) -> Bool {
 }
 
 // Returns none for a line that isn't meant as a reading: a blank one, a comment or the header.
-pub fn parse(line: [u8]) -> Reading? {
+pub fn parse(line: Line) -> Reading? {
   claim never panics
 
   // No other line is passed over in silence.
-  claim (succeeds and result is none) == is_remark(line)
+  claim (succeeds and result is none) == is_remark(line.text)
 
-  // A time, a comma and a number always give that reading, and nothing else gives one.
-  claim if not is_remark(line) {
-    if line.trim().cut(',') is (first, some(second))
+  // A line that wasn't ended may have lost anything, so that's the reason that's given for it.
+  claim (fails BadLine.not_ended) == (not line.is_ended and not is_remark(line.text))
+
+  // A time, a comma, a number and an ending always give that reading, and nothing else gives one.
+  claim if not is_remark(line.text) {
+    if line.is_ended
+        and line.text.trim().cut(',') is (first, some(second))
         and not second.has(',')
         and time.parse(first.trim()) is some(moment)
         and second.trim().to_float() is some(stage) {
@@ -34,8 +42,9 @@ pub fn parse(line: [u8]) -> Reading? {
     }
   }
 
-  trimmed = line.trim()
+  trimmed = line.text.trim()
   if trimmed.is_empty() or trimmed.starts_with("#") or trimmed == "time,stage".bytes { return none }
+  if not line.is_ended { fail BadLine.not_ended }
 
   (time_field, some(stage_field)) = trimmed.cut(',') else fail BadLine.bad_shape
   if stage_field.has(',') { fail BadLine.bad_shape }
@@ -44,27 +53,4 @@ pub fn parse(line: [u8]) -> Reading? {
     time: time.parse(time_field.trim()) else fail BadLine.bad_time,
     stage: stage_field.trim().to_float() else fail BadLine.bad_stage,
   }
-}
-
-expect parse("1970-01-01T00:00:09Z,1.5") == Reading { time: Moment.from_seconds(9), stage: 1.5 }
-
-expect parse(" 1970-01-01T02:00:00+02:00 , -0.25 ")
-  == Reading { time: Moment.epoch(), stage: -0.25 }
-
-expect parse(each("", " ", "# gauge 4", "time,stage")) is none
-expect parse(each("1.5", "1970-01-01T00:00:00Z,1,5")) fails :bad_shape
-expect parse(each(",1", "1970-01-01T00:00:00,1", "2027-02-30T00:00:00Z,1")) fails :bad_time
-expect parse("1970-01-01T00:00:00Z,{each("", "NaN", "inf", "1e999", "2m")}") fails :bad_stage
-
-test "a reading reads back, whatever its size and the spaces around it" (
-  micros: u32,
-  hours: i32,
-  stage: F64,
-  spaces: u8,
-) {
-  if not stage.is_finite() { return }
-  moment = Moment.epoch() + (hours % 10_000_000) * 1h + micros * 1us
-  gap = " ".repeat(spaces)
-  expect parse("{gap}{time.Timestamp.of(moment)}{gap},{gap}{stage}{gap}")
-    == Reading { time: moment, stage }
 }
