@@ -225,6 +225,39 @@ test "a line that's still arriving is waited for" with scenarios {
   })
 }
 
+test "noise between close readings isn't a correction, and still feeds the next rate"
+    with scenarios {
+  feed = dated(["06:00:00Z,3", "06:00:01Z,3.01", "06:15:01Z,3.11"])
+  rows = dated([
+    "06:00:00Z,3,64.722,,,64.722,,uncorrected,first_reading",
+    "06:00:01Z,3.01,65.087,rising,,65.087,36.0000,uncorrected,too_fast",
+    "06:15:01Z,3.11,74.059,rising,1.0765,68.794,0.4000,corrected,",
+  ])
+  with_tool(() => {
+    expect run_with_rating(example, feed) == CommandResult { stdout: header + rows }
+  })
+}
+
+test "a correction is applied just inside its limits, and not just outside" with scenarios {
+  feed = dated([
+    "06:00:00Z,1.15", "06:15:00Z,3", "07:00:00Z,1.1", "07:15:00Z,3",
+    "08:00:00Z,3.46", "08:15:00Z,3", "09:00:00Z,3.48", "09:15:00Z,3",
+  ])
+  rows = dated([
+    "06:00:00Z,1.15,12.653,,,12.653,,uncorrected,first_reading",
+    "06:15:00Z,3,128.802,rising,1.9901,64.722,7.4000,corrected,",
+    "07:00:00Z,1.1,11.736,,,11.736,,uncorrected,after_gap",
+    "07:15:00Z,3,64.722,rising,,64.722,7.6000,uncorrected,too_fast",
+    "08:00:00Z,3.46,82.520,,,82.520,,uncorrected,after_gap",
+    "08:15:00Z,3,33.248,falling,0.5137,64.722,-1.8400,corrected,",
+    "09:00:00Z,3.48,83.337,,,83.337,,uncorrected,after_gap",
+    "09:15:00Z,3,64.722,falling,,64.722,-1.9200,uncorrected,too_fast",
+  ])
+  with_tool(() => {
+    expect run_with_rating(example, feed) == CommandResult { stdout: header + rows }
+  })
+}
+
 test "it stops when the record can't be written" with scenarios {
   with_tool(() => {
     process = start_command(usual)
