@@ -95,6 +95,11 @@ pub fn Station.convert(self, previous: Reading?, reading: Reading, steady: Stead
       and (if reading.stage <= earlier.stage { flow <= given.flow })
   }
 
+  // A flow is never more than twice the steady flow, nor less than half of it.
+  claim if flow_of(result) is some(flow) and steady is some(given) {
+    given.flow * 0.5 <= flow <= given.flow * 2.0
+  }
+
   // No rate is taken from a stage that's out of range, such as a sensor's error code.
   claim if rate_of(result) is not none {
     previous is some(earlier) and @range.lowest <= earlier.stage <= @range.highest
