@@ -1,8 +1,5 @@
 # Notes
 
-## Open questions
-- **Should a correction have a limit?** It has none, and the rate isn't smoothed. With example/rating.csv, 1 cm of noise between readings a second apart gives four times the steady flow, marked `corrected`. A rate far beyond those in the rating file could be marked `too_fast` instead.
-
 ## Rules that must always hold
 1. A rate of rise never spans a gap: it comes only from two readings that are no further apart than the gap limit.
 2. A reading that follows a gap gets the steady flow, and is marked uncorrected.
@@ -13,6 +10,7 @@
 7. A rising river is never given less than the steady flow, nor a falling one more.
 8. No flow comes from a rating in which a point has more than twice the flow of one at the same or a higher stage.
 9. No row comes from a line that wasn't ended.
+10. A flow is never more than twice the steady flow, nor less than half of it.
 
 ## Other rules
 - Readings that are exactly the gap limit apart give a rate.

@@ -40,9 +40,11 @@ Each row is written as soon as its reading arrives. `correction` is the factor t
 | `uncorrected` | `first_reading` | There's no earlier reading. |
 | | `after_gap` | The reading before is further back than the gap limit. |
 | | `after_out_of_range` | The reading before was out of range, and may be a sensor's error code. |
-| | `too_fast` | The formula has no answer at this rate. |
+| | `too_fast` | At this rate the factor would be below 0.5 or above 2, or the formula has no answer. |
 | `no_flow` | `out_of_range` | The stage is outside the rating's range. |
 | | `model_failed` | The model failed three times on this reading. |
+
+A correction is only applied if its factor, before rounding, is from 0.5 to 2, ends included. The rate isn't smoothed, so noise within those limits still shows in the flow. A `too_fast` row has the steady flow, its limb and its rate, and the next reading still takes its rate from it.
 
 A line is left out, and reported on standard error, if it has no line ending, can't be read, isn't later than the last row, or is more than `--max-ahead` (1h by default) ahead of the machine's clock. Raise `--max-ahead` if the machine's clock is behind the logger's, or every reading may be left out.
 
@@ -61,9 +63,9 @@ These are proved of a whole run, whatever the feed holds and whatever the model 
 - A line that has a time, a comma and a number is a reading if it was found to have an ending, and no row comes from any other line. Finding the ending is only tested.
 - Each reading that's later than the last row, and no more than `--max-ahead` ahead of the clock, is written exactly once, before the next line is read, even if the model fails. There are no other rows, and each is later than all the rows before it.
 - A rate of rise is only given when the row before is in range and within `--gap-limit`, and comes from those two readings alone. A reading after a gap gets the steady flow, marked uncorrected, unless it gets no flow. The reason that's given for an uncorrected row is true.
-- Each flow comes from the model's answer for that row's own stage. It's corrected by the Jones formula whenever the row before is in range and within the gap limit, and the formula has an answer.
+- Each flow comes from the model's answer for that row's own stage. It's corrected by the Jones formula whenever the row before is in range and within the gap limit, and the formula gives a finite flow with a factor from 0.5 to 2.
 - A flow is finite and not negative, and is only given for a stage in the range that the model reported. A stage in that range only goes without one after three attempts to ask the model for it have failed.
-- A rising river is never given less than the steady flow, nor a falling one more.
+- A flow is never more than twice the steady flow, nor less than half of it. A rising river is never given less than the steady flow, nor a falling one more.
 - Except after `--help`, the exit code is only 0 or 1 if the feed was read to its end. It's then 1 exactly when a line was left out or a flow was lost to the model.
 - No line can crash the code that parses it, converts it or formats its row.
 

@@ -47,17 +47,17 @@ pub spec fn meters_an_hour(earlier: Reading, later: Reading) -> F64 {
 }
 
 // Any flow in this outcome is the steady flow, or that flow corrected by the Jones formula. A rate
-// is only left unused if the formula has no answer for it.
+// is only left unused if the formula has no answer for it, or its factor isn't from 0.5 to 2.
 pub spec fn rests_on(outcome: Outcome, steady: Steady) -> Bool {
   match outcome {
     :corrected(flow, by) => identical(by.steady_flow, steady.flow)
       and identical(by.factor, (1.0 + steady.sensitivity * by.rate).sqrt())
       and identical(flow, steady.flow * by.factor)
-      and by.factor > 0.0
+      and 0.5 <= by.factor <= 2.0
     :uncorrected(flow, :too_fast(rate)) => {
-      square = 1.0 + steady.sensitivity * rate
+      factor = (1.0 + steady.sensitivity * rate).sqrt()
       identical(flow, steady.flow)
-        and not (square > 0.0 and (steady.flow * square.sqrt()).is_finite())
+        and not (0.5 <= factor <= 2.0 and (steady.flow * factor).is_finite())
     }
     :uncorrected(flow, _) => identical(flow, steady.flow)
     :no_flow(_) => true
@@ -154,14 +154,17 @@ fn correct(steady: Steady, rate: F64) -> Outcome {
   proved require is_sound(steady)
   claim if flow_of(result) is some(given) and not (rate < 0.0) { given >= steady.flow }
   claim if flow_of(result) is some(given) and not (rate > 0.0) { given <= steady.flow }
+  claim if flow_of(result) is some(given) { steady.flow * 0.5 <= given <= steady.flow * 2.0 }
+  claim rests_on(result, steady)
 
-  square = 1.0 + steady.sensitivity * rate
-  factor = square.sqrt()
+  factor = (1.0 + steady.sensitivity * rate).sqrt()
   flow = steady.flow * factor
 
-  // The formula has no answer for a very fast fall. A flow of 0 would say that the river has
-  // stopped.
-  if not (square > 0.0 and flow.is_finite()) { return :uncorrected(steady.flow, :too_fast(rate)) }
+  // A factor beyond these limits is likelier to come from noise than from the river. For a very
+  // fast fall it's NaN, which fails this test too.
+  if not (0.5 <= factor <= 2.0 and flow.is_finite()) {
+    return :uncorrected(steady.flow, :too_fast(rate))
+  }
 
   :corrected(flow, Correction { steady_flow: steady.flow, rate, factor })
 }

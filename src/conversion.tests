@@ -41,7 +41,13 @@ test "a fall that's too fast for the formula gets the steady flow" {
   expect change(4.0, 3.0, 15m) == :uncorrected(100.0, :too_fast(-4.0))
 }
 
+test "a factor that only rounds to 0.5 or 2 isn't applied" {
+  rate = each(-1.000_000_001, 4.000_000_001)
+  expect correct(steady, rate) == :uncorrected(100.0, :too_fast(rate))
+}
+
 test "a correction that overflows gets the steady flow" {
-  expect correct(Steady { flow: 1e308, sensitivity: 1.0 }, 8.0)
-    == :uncorrected(1e308, :too_fast(8.0))
+  rate = each(3.0, 8.0)
+  expect correct(Steady { flow: 1e308, sensitivity: 1.0 }, rate)
+    == :uncorrected(1e308, :too_fast(rate))
 }

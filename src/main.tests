@@ -327,7 +327,7 @@ fn Gauge.expect_row(self, row: Str, previous: (Moment, F64)?, reading: (Moment, 
   speed = (depth - was) * 3.6e9 / F64((at - then).micros())
   expect number(rate).is_near(speed, 0.0001)
   expect limb == if depth > was { "rising" } else if depth < was { "falling" } else { "level" }
-  if speed > -2.0 {
+  if -1.5 <= speed <= 6.0 {  // These rates give factors of 0.5 and 2.
     expect number(factor).is_near((1.0 + speed / 2.0).sqrt(), 0.0001)
     expect number(flow).is_near(10.0 * depth * (1.0 + speed / 2.0).sqrt(), 0.001)
     expect status == "corrected" and reason == ""
