@@ -7,16 +7,22 @@
 4. No flow is given for a stage outside the rating's range.
 5. Each reading is written exactly once and in timestamp order, even across a restart of the model.
 6. A crash of the model doesn't cost the station the rest of its record.
-7. A rising river is never given less than the steady flow, nor a falling one more.
+7. A rising river is never given less than the steady flow, nor a falling one more. That's judged against the row's base, which is the reading that its rate comes from.
 8. No flow comes from a rating in which a point has more than twice the flow of one at the same or a higher stage.
 9. No row comes from a line that wasn't ended.
 10. A flow is never more than twice the steady flow, nor less than half of it.
+11. No rate reaches across a gap, a stage out of range or a jump.
+12. A rate's two readings are at least half of any window apart.
+13. A restart of the model changes no base.
+14. Memory doesn't grow with the feed's length.
 
 ## Other rules
 - Readings that are exactly the gap limit apart give a rate.
 - Of two readings with the same time, the first is kept. Times are kept to the microsecond, and written in UTC. A leap second counts as the second after it.
 - A last line with no ending is reported for that, even if it has another fault too. Part of the header, such as `time,st`, isn't the header.
-- A line that's left out plays no part in any rate. A reading that the model failed on still does.
+- A line that's left out plays no part in any rate. A reading that the model failed on still does: it can be a base, and it can be a jump.
+- A rate in the level band is shown as it would be outside it, so a very slow fall is `level` with a rate of `-0.0000`. `--level-band 0` takes in every rate that prints as zero. With no band, only a rate of exactly 0 is `level`.
+- `--level-band` and `--max-jump` aren't rounded themselves. A difference in stage is worked out in binary and rounded as a rate is, so one that's exactly halfway in the fifth place may go either way.
 - A report on standard error quotes at most the first 1,000 bytes of its line.
 - A rating file is refused if a limb lists a stage twice, or if both limbs list a stage and the falling one has more flow there. A flow that's more than twice another is only reported if the file has no other fault.
 - A flow of 0 is compared like any other, so every point at the same or a lower stage has to have a flow of 0 too.
