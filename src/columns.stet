@@ -12,6 +12,8 @@ pub fn line(row: Row) -> Text {
       correction = "{by.factor.to_fixed(4)},{flow_text(by.steady_flow)},{by.rate.to_fixed(4)}"
       "{flow_text(flow)},{limb(by.rate)},{correction},corrected,"
     }
+    :in_level_band(flow, rate) =>
+      "{flow_text(flow)},level,1.0000,{flow_text(flow)},{rate.to_fixed(4)},corrected,"
     :uncorrected(flow, why) => {
       (side, rate, reason) = match why {
         :first_reading => ("", "", "first_reading")

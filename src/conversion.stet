@@ -3,13 +3,14 @@ import ./model { StageRange, Steady }
 import ./reading { Reading }
 
 // What stays the same for a whole flood.
-pub data Station { gap_limit: Duration, range: StageRange }
+pub data Station { gap_limit: Duration, range: StageRange, level_band: F64? = none }
 
 pub data Row { reading: Reading, outcome: Outcome }
 
 // Flows are in cubic meters a second, and rates in meters an hour.
 pub type Outcome =
   | corrected(flow: F64, Correction)
+  | in_level_band(flow: F64, rate: F64)
   | uncorrected(flow: F64, Uncorrected)
   | no_flow(NoFlow)
 
@@ -22,7 +23,7 @@ pub fn Station.covers(self, stage: F64) -> Bool { @range.lowest <= stage <= @ran
 
 pub spec fn flow_of(outcome: Outcome) -> F64? {
   match outcome {
-    :corrected(flow, _) | :uncorrected(flow, _) => flow
+    :corrected(flow, _) | :in_level_band(flow, _) | :uncorrected(flow, _) => flow
     :no_flow(_) => none
   }
 }
@@ -30,7 +31,7 @@ pub spec fn flow_of(outcome: Outcome) -> F64? {
 pub spec fn rate_of(outcome: Outcome) -> F64? {
   match outcome {
     :corrected(_, correction) => correction.rate
-    :uncorrected(_, :too_fast(rate)) => rate
+    :in_level_band(_, rate) | :uncorrected(_, :too_fast(rate)) => rate
     :uncorrected(_, _) | :no_flow(_) => none
   }
 }
@@ -47,7 +48,7 @@ pub spec fn meters_an_hour(earlier: Reading, later: Reading) -> F64 {
 }
 
 // Any flow in this outcome is the steady flow, or that flow corrected by the Jones formula. A rate
-// is only left unused if the formula has no answer for it, or its factor isn't from 0.5 to 2.
+// is only too fast if the formula has no answer for it, or its factor isn't from 0.5 to 2.
 pub spec fn rests_on(outcome: Outcome, steady: Steady) -> Bool {
   match outcome {
     :corrected(flow, by) => identical(by.steady_flow, steady.flow)
@@ -59,7 +60,7 @@ pub spec fn rests_on(outcome: Outcome, steady: Steady) -> Bool {
       identical(flow, steady.flow)
         and not (0.5 <= factor <= 2.0 and (steady.flow * factor).is_finite())
     }
-    :uncorrected(flow, _) => identical(flow, steady.flow)
+    :in_level_band(flow, _) | :uncorrected(flow, _) => identical(flow, steady.flow)
     :no_flow(_) => true
   }
 }
@@ -115,6 +116,12 @@ pub fn Station.convert(self, previous: Reading?, reading: Reading, steady: Stead
   // Each flow is the model's steady flow, corrected whenever there's a rate that allows it.
   claim if steady is some(given) { rests_on(result, given) }
 
+  // A rate is taken as level exactly when it's printed as one that's within the band.
+  claim if rate_of(result) is some(rate) {
+    (result is :in_level_band(_, _))
+      == (@level_band is some(band) and -band <= to_four_places(rate) <= band)
+  }
+
   // The reason that's given for leaving a flow uncorrected is true.
   claim if result is :uncorrected(_, why) {
     match why {
@@ -138,8 +145,17 @@ pub fn Station.convert(self, previous: Reading?, reading: Reading, steady: Stead
   // A failing sensor reports stages such as -9999, and a rate from one would be absurd.
   if not @covers(before.stage) { return :uncorrected(answer.flow, :after_out_of_range) }
 
-  correct(answer, rate_of_rise(before, reading))
+  rate = rate_of_rise(before, reading)
+  if @level_band is some(band) and to_four_places(rate).abs() <= band {
+    return :in_level_band(answer.flow, rate)
+  }
+
+  correct(answer, rate)
 }
+
+// Rounds a number as a rate is printed, which `round_to` doesn't always do near a tie. One that
+// isn't finite has no places to round.
+fn to_four_places(number: F64) -> F64 { number.to_fixed(4).to_float() else number }
 
 fn rate_of_rise(before: Reading, after: Reading) -> F64 {
   proved require before.time < after.time

@@ -51,3 +51,38 @@ test "a correction that overflows gets the steady flow" {
   expect correct(Steady { flow: 1e308, sensitivity: 1.0 }, rate)
     == :uncorrected(1e308, :too_fast(rate))
 }
+
+// Converts a change in stage over an hour, so that the change is also the rate.
+fn hourly(rate: F64, level_band: F64?) -> Outcome {
+  wide = Station { gap_limit: 1h, range: StageRange { lowest: -1e308, highest: 1e308 }, level_band }
+  before = Reading { time: Moment.epoch(), stage: 0.0 }
+  wide.convert(before, Reading { time: before.time + 1h, stage: rate }, steady)
+}
+
+test "the level band goes by the rate as it's printed" {
+  sign = each(1.0, -1.0)
+  expect hourly(sign * 0.02004, level_band: 0.02) is :in_level_band(_, _)
+  expect hourly(sign * 0.02006, level_band: 0.02) is :corrected(_, _)
+  expect hourly(sign * 0.01996, level_band: 0.01999) is :corrected(_, _)
+
+  // This float is just under the tie, and `round_to` would take it up.
+  expect 0.00035.to_fixed(4) == "0.0003" and 0.00035.round_to(4) == 0.0004
+  expect hourly(sign * 0.00035, level_band: 0.0003) is :in_level_band(_, _)
+}
+
+test "a band of 0 takes in a rate that prints as 0, unlike no band" {
+  rate = each(0.00004, -0.00004)
+  expect hourly(rate, level_band: 0.0) is :in_level_band(_, _)
+  expect hourly(rate, level_band: none) is :corrected(_, _)
+}
+
+test "a rate in the level band is never too fast, and one outside it is used whole" {
+  rate = each(8.0, -8.0)
+  expect hourly(rate, level_band: 8.0) == :in_level_band(100.0, rate)
+  expect hourly(rate, level_band: 7.0) == :uncorrected(100.0, :too_fast(rate))
+  expect hourly(4.0, level_band: 3.0) == corrected(200.0, rate: 4.0, factor: 2.0)
+}
+
+test "a rate that overflows is outside any level band" {
+  expect hourly(each(1e308, -1e308), level_band: F64.max_value()) is :uncorrected(_, :too_fast(_))
+}

@@ -17,16 +17,19 @@ data Options {
   feed: cli.File?,       // lines of time,stage, which otherwise come from standard input
   gap_limit: GapLimit,   // how far apart two readings may be to give a rate, such as 30m
   max_ahead: Lead = 1h,  // how far ahead of this machine's clock a reading may be
+  level_band: Band?,     // the fastest rise or fall, in m/h, that counts as level
 }
 
 type GapLimit = Duration where it > 0s, "has to be more than 0"
 type Lead = Duration where it >= 0s, "can't be negative"
+type Band = F64 where it.is_finite() and it >= 0.0, "has to be finite, and 0 or more"
 
 Options is cli.Cli {
   rating as "RATING",
   feed as "FEED",
   gap_limit as "--gap-limit TIME",
-  max_ahead as "--max-ahead TIME"
+  max_ahead as "--max-ahead TIME",
+  level_band as "--level-band RATE"
 }
 
 // The ways that a run can end early. Each holds the message for the user.
@@ -38,6 +41,7 @@ claim before convert_feed(station, _, feed, max_ahead) {
   convert_feed never called
     and last cli.read<Options> returned options
     and station.gap_limit == options.gap_limit
+    and identical(station.level_band, options.level_band)
     and max_ahead == options.max_ahead
     and last Model.stage_range returned range
     and identical(station.range, range)
@@ -194,7 +198,12 @@ fn convert_feed(station: Station, limbs: Limbs, take feed: io.Reader, max_ahead:
 }
 
 fn run(options: Options, limbs: Limbs) -> Bool {
-  station = Station { gap_limit: options.gap_limit, range: limbs.stage_range() }
+  station = Station {
+    gap_limit: options.gap_limit,
+    range: limbs.stage_range(),
+    level_band: options.level_band,
+  }
+
   feed = io.reader_or_stdin(options.feed?.path()) catch e { fail Failure.bad_input("{e}") }
   convert_feed(station, limbs, feed, options.max_ahead) catch io.Error(e) {
     fail Failure.lost_output("the record is incomplete: {e}")

@@ -258,6 +258,41 @@ test "a correction is applied just inside its limits, and not just outside" with
   })
 }
 
+// Runs the command on the example's rating, with more options than the usual ones.
+fn run_example(options: Str, feed: Str) -> CommandResult {
+  write_file("rating", example)
+  run_command("{options} {usual}", input: feed)
+}
+
+test "a rate in the level band gets the steady flow" with scenarios {
+  feed = dated([
+    "06:00:00Z,1.005", "06:15:00Z,1.01", "06:30:00Z,1.016", "06:45:00Z,1.011",
+    "07:00:00Z,1.005", "07:15:00Z,1.005",
+  ])
+  rows = dated([
+    "06:00:00Z,1.005,10.086,,,10.086,,uncorrected,first_reading",
+    "06:15:00Z,1.01,10.169,level,1.0000,10.169,0.0200,corrected,",
+    "06:30:00Z,1.016,10.321,rising,1.0049,10.271,0.0240,corrected,",
+    "06:45:00Z,1.011,10.186,level,1.0000,10.186,-0.0200,corrected,",
+    "07:00:00Z,1.005,10.036,falling,0.9951,10.086,-0.0240,corrected,",
+    "07:15:00Z,1.005,10.086,level,1.0000,10.086,0.0000,corrected,",
+  ])
+  with_tool(() => {
+    expect run_example("--level-band 0.02", feed) == CommandResult { stdout: header + rows }
+  })
+}
+
+fn expect_refused(option: Str, value: Str) {
+  with_tool(() => {
+    run = run_example("{option} {value}", dated(["06:00:00Z,3"]))
+    expect run.exit_code == 2 and run.stdout == "" and run.stderr.contains(option)
+  })
+}
+
+test "a bad level band is refused by name" with scenarios {
+  expect_refused("--level-band", each("-0.01", "nan", "inf", "-inf", "1e999", "1m", "level"))
+}
+
 test "it stops when the record can't be written" with scenarios {
   with_tool(() => {
     process = start_command(usual)
@@ -269,7 +304,7 @@ test "it stops when the record can't be written" with scenarios {
 
 // The river in the tests below is rated for depths of 1 to 5 m. Its steady flow is 10 * depth, and
 // k is 0.5. A stage is the depth plus `bed`, so it's negative if the gauge's datum is high enough.
-type Gauge { gap_limit: Duration = 30m, bed: F64 = 0.0 }
+type Gauge { gap_limit: Duration = 30m, bed: F64 = 0.0, level_band: F64? = none }
 
 // `after` is the time since the line before, and `padding` is the number of spaces in the line.
 type Sample { after: Duration, depth: F64, padding: Size = 0 }
@@ -278,6 +313,12 @@ fn Gauge.rating(self) -> Text {
   (low, high) = (@bed + 1.0, @bed + 5.0)
   "rising,{low},12.5,1.125\nrising,{high},62.5,1.125\n"
     + "falling,{low},6.25,-1.21875\nfalling,{high},31.25,-1.21875\n"
+}
+
+fn Gauge.options(self) -> Text {
+  var options = "--gap-limit {@gap_limit}"
+  if @level_band is some(band) { options.add(" --level-band {band}") }
+  options
 }
 
 fn number(field: Str) -> F64 { field.to_float() else panic("the field isn't a number") }
@@ -293,7 +334,7 @@ fn Gauge.expect_record(self, samples: [Sample]) {
 
   with_tool(() => {
     write_file("straight", @rating())
-    run = run_command("--gap-limit {@gap_limit} straight", input: feed)
+    run = run_command("{@options()} straight", input: feed)
     expect run.exit_code == if kept.size == samples.size { 0 } else { 1 }
     expect run.stderr.lines().size == samples.size - kept.size
     rows = run.stdout.lines()
@@ -326,6 +367,11 @@ fn Gauge.expect_row(self, row: Str, previous: (Moment, F64)?, reading: (Moment, 
 
   speed = (depth - was) * 3.6e9 / F64((at - then).micros())
   expect number(rate).is_near(speed, 0.0001)
+  if @level_band is some(band) and -band <= number(rate) <= band {
+    expect fields[2..].join(",") == "{steady},level,1.0000,{steady},{rate},corrected,"
+    return
+  }
+
   expect limb == if depth > was { "rising" } else if depth < was { "falling" } else { "level" }
   if -1.5 <= speed <= 6.0 {  // These rates give factors of 0.5 and 2.
     expect number(factor).is_near((1.0 + speed / 2.0).sqrt(), 0.0001)
@@ -385,6 +431,27 @@ test "any feed gives the record that the spec describes" (tick: Tick, bed: Bed, 
   })
 
   Gauge { gap_limit: 30 * tick.length, bed: F64(bed) }.expect_record(samples)
+}
+
+// With readings half a meter and a few minutes apart, rates often fall right on these bands.
+table LevelBand | rate: F64? {
+  no_band       | none
+  zero          | 0.0
+  narrow        | 3.0
+  wide          | 15.0
+}
+
+type FewMinutes = Int where -1 <= it <= 12
+
+test "any feed and options give the record that the spec describes" (
+  band: LevelBand,
+  steps: List<(FewMinutes, HalfMeters)>,
+) with scenarios {
+  samples = steps.map(((minutes, half_meters)) => {
+    Sample { after: minutes * 1m, depth: F64(half_meters) / 2.0 }
+  })
+
+  Gauge { gap_limit: 10m, level_band: band.rate }.expect_record(samples)
 }
 
 type Kind = reading | noise | blank | comment | heading
