@@ -19,6 +19,7 @@ pub fn line(row: Row) -> Text {
         :first_reading => ("", "", "first_reading")
         :after_gap => ("", "", "after_gap")
         :after_out_of_range => ("", "", "after_out_of_range")
+        :jump => ("", "", "jump")
         :too_fast(fast) => (limb(fast), fast.to_fixed(4), "too_fast")
       }
 

@@ -3,7 +3,12 @@ import ./model { StageRange, Steady }
 import ./reading { Reading }
 
 // What stays the same for a whole flood.
-pub data Station { gap_limit: Duration, range: StageRange, level_band: F64? = none }
+pub data Station {
+  gap_limit: Duration,
+  range: StageRange,
+  level_band: F64? = none,
+  max_jump: F64? = none,
+}
 
 pub data Row { reading: Reading, outcome: Outcome }
 
@@ -16,10 +21,19 @@ pub type Outcome =
 
 pub data Correction { steady_flow: F64, rate: F64, factor: F64 }
 
-pub type Uncorrected = first_reading | after_gap | after_out_of_range | too_fast(rate: F64)
+pub type Uncorrected = first_reading | after_gap | after_out_of_range | jump | too_fast(rate: F64)
 pub type NoFlow = out_of_range | model_failed
 
 pub fn Station.covers(self, stage: F64) -> Bool { @range.lowest <= stage <= @range.highest }
+
+// Whether the stage changed by too much between two neighboring readings.
+fn Station.is_jump(self, before: Reading, after: Reading) -> Bool {
+  @max_jump is some(limit) and to_four_places((after.stage - before.stage).abs()) > limit
+}
+
+pub spec fn differ_too_much(station: Station, earlier: Reading, later: Reading) -> Bool {
+  station.max_jump is some(limit) and to_four_places((later.stage - earlier.stage).abs()) > limit
+}
 
 pub spec fn flow_of(outcome: Outcome) -> F64? {
   match outcome {
@@ -106,10 +120,16 @@ pub fn Station.convert(self, previous: Reading?, reading: Reading, steady: Stead
     previous is some(earlier) and @range.lowest <= earlier.stage <= @range.highest
   }
 
+  // No rate is taken across a jump, which gets the steady flow.
+  claim if previous is some(earlier) and differ_too_much(self, earlier, reading) {
+    result is :no_flow(_) | :uncorrected(_, :after_gap | :after_out_of_range | :jump)
+  }
+
   // Any other pair of readings in range gives a rate, which comes from those two alone.
   claim if previous is some(earlier) and reading.time - earlier.time <= @gap_limit {
     if flow_of(result) is not none and @range.lowest <= earlier.stage <= @range.highest {
-      identical(rate_of(result), some(meters_an_hour(earlier, reading)))
+      differ_too_much(self, earlier, reading)
+        or identical(rate_of(result), some(meters_an_hour(earlier, reading)))
     }
   }
 
@@ -129,6 +149,9 @@ pub fn Station.convert(self, previous: Reading?, reading: Reading, steady: Stead
       :after_gap => previous is some(earlier) and reading.time - earlier.time > @gap_limit
       :after_out_of_range =>
         previous is some(earlier) and not (@range.lowest <= earlier.stage <= @range.highest)
+      :jump => previous is some(earlier)
+        and @range.lowest <= earlier.stage <= @range.highest
+        and differ_too_much(self, earlier, reading)
       :too_fast(_) => true  // `rests_on` covers this one.
     }
   }
@@ -144,6 +167,7 @@ pub fn Station.convert(self, previous: Reading?, reading: Reading, steady: Stead
 
   // A failing sensor reports stages such as -9999, and a rate from one would be absurd.
   if not @covers(before.stage) { return :uncorrected(answer.flow, :after_out_of_range) }
+  if @is_jump(before, reading) { return :uncorrected(answer.flow, :jump) }
 
   rate = rate_of_rise(before, reading)
   if @level_band is some(band) and to_four_places(rate).abs() <= band {

@@ -86,3 +86,24 @@ test "a rate in the level band is never too fast, and one outside it is used who
 test "a rate that overflows is outside any level band" {
   expect hourly(each(1e308, -1e308), level_band: F64.max_value()) is :uncorrected(_, :too_fast(_))
 }
+
+// Converts the second of two readings, with a limit of 0.1 m on the change between them.
+fn step(from: F64, to: F64, apart: Duration = 15m) -> Outcome {
+  before = Reading { time: Moment.epoch(), stage: from }
+  after = Reading { time: before.time + apart, stage: to }
+  Station { ..station, max_jump: 0.1 }.convert(before, after, steady)
+}
+
+test "a change is rounded to four places before it's called a jump, up or down" {
+  near = each(3.1, 3.10004, 2.9, 2.89996)
+  expect step(3.0, near) is :corrected(_, _) and step(near, 3.0) is :corrected(_, _)
+  far = each(3.10006, 2.89994)
+  expect step(3.0, far) == :uncorrected(100.0, :jump) and step(far, 3.0) == step(3.0, far)
+}
+
+test "a gap or a stage out of range comes before a jump, and a jump before too_fast" {
+  expect step(2.0, 4.0, 30m + 1us) == :uncorrected(100.0, :after_gap)
+  expect step(2.0, 5.5) == :no_flow(:out_of_range)
+  expect step(5.5, 2.0) == :uncorrected(100.0, :after_out_of_range)
+  expect step(2.0, 4.0, each(1s, 30m)) == :uncorrected(100.0, :jump)
+}

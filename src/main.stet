@@ -18,18 +18,21 @@ data Options {
   gap_limit: GapLimit,   // how far apart two readings may be to give a rate, such as 30m
   max_ahead: Lead = 1h,  // how far ahead of this machine's clock a reading may be
   level_band: Band?,     // the fastest rise or fall, in m/h, that counts as level
+  max_jump: Jump?,       // the most that the stage may change from one reading to the next
 }
 
 type GapLimit = Duration where it > 0s, "has to be more than 0"
 type Lead = Duration where it >= 0s, "can't be negative"
 type Band = F64 where it.is_finite() and it >= 0.0, "has to be finite, and 0 or more"
+type Jump = F64 where it.is_finite() and it > 0.0, "has to be finite, and more than 0"
 
 Options is cli.Cli {
   rating as "RATING",
   feed as "FEED",
   gap_limit as "--gap-limit TIME",
   max_ahead as "--max-ahead TIME",
-  level_band as "--level-band RATE"
+  level_band as "--level-band RATE",
+  max_jump as "--max-jump METERS"
 }
 
 // The ways that a run can end early. Each holds the message for the user.
@@ -42,6 +45,7 @@ claim before convert_feed(station, _, feed, max_ahead) {
     and last cli.read<Options> returned options
     and station.gap_limit == options.gap_limit
     and identical(station.level_band, options.level_band)
+    and identical(station.max_jump, options.max_jump)
     and max_ahead == options.max_ahead
     and last Model.stage_range returned range
     and identical(station.range, range)
@@ -202,6 +206,7 @@ fn run(options: Options, limbs: Limbs) -> Bool {
     gap_limit: options.gap_limit,
     range: limbs.stage_range(),
     level_band: options.level_band,
+    max_jump: options.max_jump,
   }
 
   feed = io.reader_or_stdin(options.feed?.path()) catch e { fail Failure.bad_input("{e}") }

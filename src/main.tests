@@ -282,6 +282,30 @@ test "a rate in the level band gets the steady flow" with scenarios {
   })
 }
 
+test "a spike and its return are both jumps, and a lasting step is one" with scenarios {
+  feed = dated([
+    "06:00:00Z,3", "06:15:00Z,3.1", "06:30:00Z,3.6", "06:45:00Z,3.15",
+    "07:00:00Z,3.2", "07:15:00Z,3.301", "07:30:00Z,3.35", "08:15:00Z,4",
+    "08:30:00Z,5.2", "08:45:00Z,4.5", "09:00:00Z,4.4",
+  ])
+  rows = dated([
+    "06:00:00Z,3,64.722,,,64.722,,uncorrected,first_reading",
+    "06:15:00Z,3.1,73.657,rising,1.0766,68.418,0.4000,corrected,",
+    "06:30:00Z,3.6,88.302,,,88.302,,uncorrected,jump",
+    "06:45:00Z,3.15,70.305,,,70.305,,uncorrected,jump",
+    "07:00:00Z,3.2,75.028,rising,1.0389,72.216,0.2000,corrected,",
+    "07:15:00Z,3.301,76.148,,,76.148,,uncorrected,jump",
+    "07:30:00Z,3.35,81.080,rising,1.0383,78.089,0.1960,corrected,",
+    "08:15:00Z,4,105.595,,,105.595,,uncorrected,after_gap",
+    "08:30:00Z,5.2,,,,,,no_flow,out_of_range",
+    "08:45:00Z,4.5,128.842,,,128.842,,uncorrected,after_out_of_range",
+    "09:00:00Z,4.4,114.154,falling,0.9204,124.033,-0.4000,corrected,",
+  ])
+  with_tool(() => {
+    expect run_example("--max-jump 0.1", feed) == CommandResult { stdout: header + rows }
+  })
+}
+
 fn expect_refused(option: Str, value: Str) {
   with_tool(() => {
     run = run_example("{option} {value}", dated(["06:00:00Z,3"]))
@@ -291,6 +315,10 @@ fn expect_refused(option: Str, value: Str) {
 
 test "a bad level band is refused by name" with scenarios {
   expect_refused("--level-band", each("-0.01", "nan", "inf", "-inf", "1e999", "1m", "level"))
+}
+
+test "a bad limit on jumps is refused by name" with scenarios {
+  expect_refused("--max-jump", each("0", "-0", "-0.1", "nan", "inf", "1e999", "1m"))
 }
 
 test "it stops when the record can't be written" with scenarios {
@@ -304,7 +332,12 @@ test "it stops when the record can't be written" with scenarios {
 
 // The river in the tests below is rated for depths of 1 to 5 m. Its steady flow is 10 * depth, and
 // k is 0.5. A stage is the depth plus `bed`, so it's negative if the gauge's datum is high enough.
-type Gauge { gap_limit: Duration = 30m, bed: F64 = 0.0, level_band: F64? = none }
+type Gauge {
+  gap_limit: Duration = 30m,
+  bed: F64 = 0.0,
+  level_band: F64? = none,
+  max_jump: F64? = none,
+}
 
 // `after` is the time since the line before, and `padding` is the number of spaces in the line.
 type Sample { after: Duration, depth: F64, padding: Size = 0 }
@@ -318,6 +351,7 @@ fn Gauge.rating(self) -> Text {
 fn Gauge.options(self) -> Text {
   var options = "--gap-limit {@gap_limit}"
   if @level_band is some(band) { options.add(" --level-band {band}") }
+  if @max_jump is some(jump) { options.add(" --max-jump {jump}") }
   options
 }
 
@@ -362,6 +396,11 @@ fn Gauge.expect_row(self, row: Str, previous: (Moment, F64)?, reading: (Moment, 
   if at - then > @gap_limit or was < 1.0 or was > 5.0 {
     why = if at - then > @gap_limit { "after_gap" } else { "after_out_of_range" }
     expect fields[2..].join(",") == "{steady},,,{steady},,uncorrected,{why}"
+    return
+  }
+
+  if @max_jump is some(jump) and (depth - was).abs() > jump {
+    expect fields[2..].join(",") == "{steady},,,{steady},,uncorrected,jump"
     return
   }
 
@@ -441,17 +480,24 @@ table LevelBand | rate: F64? {
   wide          | 15.0
 }
 
+table MaxJump | meters: F64? {
+  no_limit    | none
+  small       | 1.0
+  large       | 2.5
+}
+
 type FewMinutes = Int where -1 <= it <= 12
 
 test "any feed and options give the record that the spec describes" (
   band: LevelBand,
+  jump: MaxJump,
   steps: List<(FewMinutes, HalfMeters)>,
 ) with scenarios {
   samples = steps.map(((minutes, half_meters)) => {
     Sample { after: minutes * 1m, depth: F64(half_meters) / 2.0 }
   })
 
-  Gauge { gap_limit: 10m, level_band: band.rate }.expect_record(samples)
+  Gauge { gap_limit: 10m, level_band: band.rate, max_jump: jump.meters }.expect_record(samples)
 }
 
 type Kind = reading | noise | blank | comment | heading
