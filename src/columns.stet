@@ -1,10 +1,13 @@
 // Writes a row of the record as CSV.
 import time
-import ./conversion { Row }
+import ./conversion { Row, Station }
 
-pub const header = "time,stage,flow,limb,correction,steady_flow,rate,status,reason\n"
+pub fn header(station: Station) -> Text {
+  last_column = if station.window is none { "" } else { ",rate_from" }
+  "time,stage,flow,limb,correction,steady_flow,rate,status,reason{last_column}\n"
+}
 
-pub fn line(row: Row) -> Text {
+pub fn line(station: Station, row: Row) -> Text {
   claim never panics
 
   rest = match row.outcome {
@@ -20,6 +23,7 @@ pub fn line(row: Row) -> Text {
         :after_gap => ("", "", "after_gap")
         :after_out_of_range => ("", "", "after_out_of_range")
         :jump => ("", "", "jump")
+        :short_span => ("", "", "short_span")
         :too_fast(fast) => (limb(fast), fast.to_fixed(4), "too_fast")
       }
 
@@ -28,7 +32,15 @@ pub fn line(row: Row) -> Text {
     :no_flow(why) => ",,,,,no_flow,{why.name}"
   }
 
-  "{time.Timestamp.of(row.reading.time)},{row.reading.stage},{rest}\n"
+  last_column = if station.window is none { "" } else { ",{rate_from(row)}" }
+  "{time.Timestamp.of(row.reading.time)},{row.reading.stage},{rest}{last_column}\n"
+}
+
+// A reading that the model failed on may have a base, but its row has no rate.
+fn rate_from(row: Row) -> Text {
+  if row.outcome is :no_flow(_) { return "" }
+  base = row.base else return ""
+  "{time.Timestamp.of(base.time)}"
 }
 
 // The float -0 isn't below 0, but it would print with a sign.

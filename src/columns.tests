@@ -1,11 +1,16 @@
 // A proof stops at the Row, so these tests read its text back.
 import ./conversion { Correction, Outcome }
+import ./model { StageRange }
 import ./reading { Reading }
 
+const station = Station { gap_limit: 30m, range: StageRange { lowest: 1.0, highest: 5.0 } }
+
 // Returns the row's fields by the names in the header.
-fn fields_of(row: Row) -> Map<Text, Text> {
-  (text, some(after)) = line(row).cut('\n') else panic("the row has no line ending")
-  names = header.trim().split(',').list()
+fn fields_of(row: Row, window: Duration? = none) -> Map<Text, Text> {
+  windowed = Station { ..station, window }
+  (text, some(after)) = line(windowed, row).cut('\n') else panic("the row has no line ending")
+  heading = header(windowed)
+  names = heading.trim().split(',').list()
   values = text.split(',').list()
   expect after == "" and values.size == names.size
 
@@ -68,4 +73,11 @@ test "a row after a gap shows the steady flow, of any size, and no rate" (flow: 
   expect shows_flow(fields["flow"], flow) and fields["steady_flow"] == fields["flow"]
   expect fields["rate"] == "" and fields["limb"] == "" and fields["correction"] == ""
   expect fields["status"] == "uncorrected" and fields["reason"] == "after_gap"
+}
+
+test "a base's time is written like a row's own" (hours: u16, micros: u32) {
+  base = Reading { time: Moment.epoch() + hours * 24h + micros * 1us, stage: 2.0 }
+  own = fields_of(Row { reading: base, outcome: :no_flow(:out_of_range) })
+  row = Row { reading: noon, base, outcome: :in_level_band(1.0, 0.0) }
+  expect fields_of(row, window: 15m)["rate_from"] == own["time"]
 }

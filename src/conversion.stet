@@ -6,11 +6,13 @@ import ./reading { Reading }
 pub data Station {
   gap_limit: Duration,
   range: StageRange,
+  window: Duration? = none,
   level_band: F64? = none,
   max_jump: F64? = none,
 }
 
-pub data Row { reading: Reading, outcome: Outcome }
+// Any rate in the outcome comes from `base` and `reading`.
+pub data Row { reading: Reading, base: Reading? = none, outcome: Outcome }
 
 // Flows are in cubic meters a second, and rates in meters an hour.
 pub type Outcome =
@@ -21,7 +23,14 @@ pub type Outcome =
 
 pub data Correction { steady_flow: F64, rate: F64, factor: F64 }
 
-pub type Uncorrected = first_reading | after_gap | after_out_of_range | jump | too_fast(rate: F64)
+pub type Uncorrected =
+  | first_reading
+  | after_gap
+  | after_out_of_range
+  | jump
+  | short_span
+  | too_fast(rate: F64)
+
 pub type NoFlow = out_of_range | model_failed
 
 pub fn Station.covers(self, stage: F64) -> Bool { @range.lowest <= stage <= @range.highest }
@@ -29,6 +38,14 @@ pub fn Station.covers(self, stage: F64) -> Bool { @range.lowest <= stage <= @ran
 // Whether the stage changed by too much between two neighboring readings.
 fn Station.is_jump(self, before: Reading, after: Reading) -> Bool {
   @max_jump is some(limit) and to_four_places((after.stage - before.stage).abs()) > limit
+}
+
+// A stretch is a series of rows in range, with no gap or jump between them.
+pub fn Station.is_same_stretch(self, before: Reading, after: Reading) -> Bool {
+  @covers(before.stage)
+    and @covers(after.stage)
+    and after.time - before.time <= @gap_limit
+    and not @is_jump(before, after)
 }
 
 pub spec fn differ_too_much(station: Station, earlier: Reading, later: Reading) -> Bool {
@@ -79,10 +96,16 @@ pub spec fn rests_on(outcome: Outcome, steady: Steady) -> Bool {
   }
 }
 
-// `previous` is the reading just before this one. `steady` is the model's answer for this stage, or
-// none if it gave none.
-pub fn Station.convert(self, previous: Reading?, reading: Reading, steady: Steady?) -> Outcome {
-  require if previous is some(earlier) { earlier.time < reading.time }
+// `previous` is the reading just before this one, and `base` is the one to take a rate from.
+// `steady` is the model's answer for this stage, or none if it gave none.
+pub fn Station.convert(
+  self,
+  previous: Reading?,
+  base: Reading?,
+  reading: Reading,
+  steady: Steady?,
+) -> Outcome {
+  require if base is some(earlier) { earlier.time < reading.time }
   proved require if steady is some(given) { is_sound(given) }
   claim never panics
 
@@ -105,7 +128,7 @@ pub fn Station.convert(self, previous: Reading?, reading: Reading, steady: Stead
   claim if flow_of(result) is some(flow) { flow.is_finite() and flow >= 0.0 }
 
   // A rising river is never given less than the steady flow, nor a falling one more.
-  claim if flow_of(result) is some(flow) and steady is some(given) and previous is some(earlier) {
+  claim if flow_of(result) is some(flow) and steady is some(given) and base is some(earlier) {
     (if reading.stage >= earlier.stage { flow >= given.flow })
       and (if reading.stage <= earlier.stage { flow <= given.flow })
   }
@@ -125,11 +148,11 @@ pub fn Station.convert(self, previous: Reading?, reading: Reading, steady: Stead
     result is :no_flow(_) | :uncorrected(_, :after_gap | :after_out_of_range | :jump)
   }
 
-  // Any other pair of readings in range gives a rate, which comes from those two alone.
+  // Any other reading in range that has a base gets a rate, which comes from those two alone.
   claim if previous is some(earlier) and reading.time - earlier.time <= @gap_limit {
     if flow_of(result) is not none and @range.lowest <= earlier.stage <= @range.highest {
       differ_too_much(self, earlier, reading)
-        or identical(rate_of(result), some(meters_an_hour(earlier, reading)))
+        or identical(rate_of(result), base.map(from => meters_an_hour(from, reading)))
     }
   }
 
@@ -152,6 +175,7 @@ pub fn Station.convert(self, previous: Reading?, reading: Reading, steady: Stead
       :jump => previous is some(earlier)
         and @range.lowest <= earlier.stage <= @range.highest
         and differ_too_much(self, earlier, reading)
+      :short_span => base is none
       :too_fast(_) => true  // `rests_on` covers this one.
     }
   }
@@ -169,7 +193,8 @@ pub fn Station.convert(self, previous: Reading?, reading: Reading, steady: Stead
   if not @covers(before.stage) { return :uncorrected(answer.flow, :after_out_of_range) }
   if @is_jump(before, reading) { return :uncorrected(answer.flow, :jump) }
 
-  rate = rate_of_rise(before, reading)
+  from = base else return :uncorrected(answer.flow, :short_span)
+  rate = rate_of_rise(from, reading)
   if @level_band is some(band) and to_four_places(rate).abs() <= band {
     return :in_level_band(answer.flow, rate)
   }

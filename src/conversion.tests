@@ -4,7 +4,7 @@ const steady = Steady { flow: 100.0, sensitivity: 0.75 }
 // Converts the second of two readings.
 fn change(from: F64, to: F64, apart: Duration) -> Outcome {
   before = Reading { time: Moment.epoch(), stage: from }
-  station.convert(before, Reading { time: before.time + apart, stage: to }, steady)
+  station.convert(before, before, Reading { time: before.time + apart, stage: to }, steady)
 }
 
 fn corrected(flow: F64, rate: F64, factor: F64) -> Outcome {
@@ -24,8 +24,8 @@ test "readings that are exactly the gap limit apart give a rate, and no others f
 
 test "the first reading has no rate, and may have no answer from the model" {
   first = Reading { time: Moment.epoch(), stage: 2.0 }
-  expect station.convert(none, first, steady) == :uncorrected(100.0, :first_reading)
-  expect station.convert(none, first, none) == :no_flow(:model_failed)
+  expect station.convert(none, none, first, steady) == :uncorrected(100.0, :first_reading)
+  expect station.convert(none, none, first, none) == :no_flow(:model_failed)
 }
 
 test "the range includes its ends" {
@@ -56,7 +56,7 @@ test "a correction that overflows gets the steady flow" {
 fn hourly(rate: F64, level_band: F64?) -> Outcome {
   wide = Station { gap_limit: 1h, range: StageRange { lowest: -1e308, highest: 1e308 }, level_band }
   before = Reading { time: Moment.epoch(), stage: 0.0 }
-  wide.convert(before, Reading { time: before.time + 1h, stage: rate }, steady)
+  wide.convert(before, before, Reading { time: before.time + 1h, stage: rate }, steady)
 }
 
 test "the level band goes by the rate as it's printed" {
@@ -91,7 +91,7 @@ test "a rate that overflows is outside any level band" {
 fn step(from: F64, to: F64, apart: Duration = 15m) -> Outcome {
   before = Reading { time: Moment.epoch(), stage: from }
   after = Reading { time: before.time + apart, stage: to }
-  Station { ..station, max_jump: 0.1 }.convert(before, after, steady)
+  Station { ..station, max_jump: 0.1 }.convert(before, before, after, steady)
 }
 
 test "a change is rounded to four places before it's called a jump, up or down" {

@@ -17,12 +17,14 @@ data Options {
   feed: cli.File?,       // lines of time,stage, which otherwise come from standard input
   gap_limit: GapLimit,   // how far apart two readings may be to give a rate, such as 30m
   max_ahead: Lead = 1h,  // how far ahead of this machine's clock a reading may be
+  window: Window?,       // how far back to take a rate from, in place of the reading before
   level_band: Band?,     // the fastest rise or fall, in m/h, that counts as level
   max_jump: Jump?,       // the most that the stage may change from one reading to the next
-}
+} where (if window is some(span) { span <= gap_limit }), "--window can't be more than --gap-limit"
 
 type GapLimit = Duration where it > 0s, "has to be more than 0"
 type Lead = Duration where it >= 0s, "can't be negative"
+type Window = Duration where it > 0s, "has to be more than 0"
 type Band = F64 where it.is_finite() and it >= 0.0, "has to be finite, and 0 or more"
 type Jump = F64 where it.is_finite() and it > 0.0, "has to be finite, and more than 0"
 
@@ -31,6 +33,7 @@ Options is cli.Cli {
   feed as "FEED",
   gap_limit as "--gap-limit TIME",
   max_ahead as "--max-ahead TIME",
+  window as "--window TIME",
   level_band as "--level-band RATE",
   max_jump as "--max-jump METERS"
 }
@@ -44,6 +47,7 @@ claim before convert_feed(station, _, feed, max_ahead) {
   convert_feed never called
     and last cli.read<Options> returned options
     and station.gap_limit == options.gap_limit
+    and station.window == options.window
     and identical(station.level_band, options.level_band)
     and identical(station.max_jump, options.max_jump)
     and max_ahead == options.max_ahead
@@ -94,7 +98,7 @@ fn convert_line(edit log: Record, limbs: Limbs, line: Line, horizon: Moment) -> 
   claim if succeeds {
     (result is none)
       == (reading.parse(line) returns none
-        or any record.write_row(row) returned _ { row.outcome is not :no_flow(:model_failed) })
+        or any record.write_row(row, _) returned _ { row.outcome is not :no_flow(:model_failed) })
   }
 
   parsed = reading.parse(line) catch bad { return "left out: {bad.message}" }
@@ -109,7 +113,7 @@ fn convert_line(edit log: Record, limbs: Limbs, line: Line, horizon: Moment) -> 
 // reached its time, or it's too far ahead of the clock as it stood once that line had arrived.
 spec fn is_up_to_date(max_ahead: Lead) -> Bool {
   if last next_line returned some(line) and reading.parse(line) returns some(parsed) {
-    (last record.write_row(row) returned _ and parsed.time <= row.reading.time)
+    (last record.write_row(row, _) returned _ and parsed.time <= row.reading.time)
       or (last Clock.now returned now
         and parsed.time > now + max_ahead
         and after next_line returned _ { Clock.now called })
@@ -119,12 +123,12 @@ spec fn is_up_to_date(max_ahead: Lead) -> Bool {
 // Returns whether every line was converted. A bad line doesn't stop the ones after it.
 fn convert_feed(station: Station, limbs: Limbs, take feed: io.Reader, max_ahead: Lead) -> Bool {
   // Each row is later than every row before it, so none is repeated or out of order.
-  claim before record.write_row(row) {
-    every record.write_row(earlier) returned _ { earlier.reading.time < row.reading.time }
+  claim before record.write_row(row, _) {
+    every record.write_row(earlier, _) returned _ { earlier.reading.time < row.reading.time }
   }
 
   // Each row is for the reading on the line that has just been read, and isn't from the future.
-  claim before record.write_row(row) {
+  claim before record.write_row(row, _) {
     last next_line returned some(line)
       and reading.parse(line) returns some(parsed)
       and identical(row.reading, parsed)
@@ -143,15 +147,16 @@ fn convert_feed(station: Station, limbs: Limbs, take feed: io.Reader, max_ahead:
   // So all that `Record.add` claims is true of the record.
   claim before Record.add(log) {
     identical(log.station, station) and match log.last {
-      some(previous) => last record.write_row(row) returned _ and identical(row.reading, previous)
+      some(previous) =>
+        last record.write_row(row, _) returned _ and identical(row.reading, previous)
       none => record.write_row never called
     }
   }
 
   // A rate of rise never spans a gap between two rows.
-  claim before record.write_row(row) {
+  claim before record.write_row(row, _) {
     if conversion.rate_of(row.outcome) is not none {
-      last record.write_row(earlier) returned _
+      last record.write_row(earlier, _) returned _
         and row.reading.time - earlier.reading.time <= station.gap_limit
     }
   }
@@ -177,12 +182,12 @@ fn convert_feed(station: Station, limbs: Limbs, take feed: io.Reader, max_ahead:
 
   var log = Record.start(station), line_number = 0, is_complete = true
   while next_line(edit feed) is some(line) {
-    invariant every record.write_row(row) returned _ {
+    invariant every record.write_row(row, _) returned _ {
       log.last is some(last) and row.reading.time <= last.time
     }
 
     invariant if log.last is some(latest) {
-      last record.write_row(row) returned _ and identical(row.reading, latest)
+      last record.write_row(row, _) returned _ and identical(row.reading, latest)
     }
 
     invariant if log.last is none { record.write_row never called }
@@ -205,6 +210,7 @@ fn run(options: Options, limbs: Limbs) -> Bool {
   station = Station {
     gap_limit: options.gap_limit,
     range: limbs.stage_range(),
+    window: options.window,
     level_band: options.level_band,
     max_jump: options.max_jump,
   }

@@ -7,6 +7,7 @@ const rating = "rising,1,12.5,0.75\nrising,3,125,0.75\nrising,5,250,0.75\n"
   + "falling,1,6.25,-0.8125\nfalling,3,62.5,-0.8125\nfalling,5,125,-0.8125\n"
 
 const header = "time,stage,flow,limb,correction,steady_flow,rate,status,reason\n"
+const window_header = "time,stage,flow,limb,correction,steady_flow,rate,status,reason,rate_from\n"
 const usual = "--gap-limit 30m rating"
 
 fn with_tool(scene: fn()) {
@@ -306,6 +307,47 @@ test "a spike and its return are both jumps, and a lasting step is one" with sce
   })
 }
 
+test "a rate is taken over the window, once half of it has passed" with scenarios {
+  feed = dated([
+    "06:00:00Z,3", "06:01:00Z,3.013", "06:02:00Z,3.011", "06:03:00Z,3.024",
+    "06:04:00Z,3.021", "06:05:00Z,3.035", "06:06:00Z,3.033",
+  ])
+  rows = dated([
+    "06:00:00Z,3,64.722,,,64.722,,uncorrected,first_reading,",
+    "06:01:00Z,3.013,65.196,,,65.196,,uncorrected,short_span,",
+    "06:02:00Z,3.011,69.285,rising,1.0639,65.123,0.3300,corrected,,1999-03-01T06:00:00Z",
+    "06:03:00Z,3.024,71.609,rising,1.0916,65.599,0.4800,corrected,,1999-03-01T06:00:00Z",
+    "06:04:00Z,3.021,69.486,rising,1.0610,65.489,0.3150,corrected,,1999-03-01T06:00:00Z",
+    "06:05:00Z,3.035,70.214,rising,1.0638,66.004,0.3300,corrected,,1999-03-01T06:01:00Z",
+    "06:06:00Z,3.033,70.136,rising,1.0638,65.930,0.3300,corrected,,1999-03-01T06:02:00Z",
+  ])
+  with_tool(() => {
+    expect run_example("--window 4m", feed) == CommandResult { stdout: window_header + rows }
+  })
+}
+
+test "a window takes the nearest base among uneven readings" with scenarios {
+  feed = dated([
+    "06:00:00Z,2", "06:10:00Z,2.06", "06:25:00Z,2.2", "06:30:00Z,2.25",
+    "06:56:00Z,2.4", "07:00:00Z,2.43", "07:00:01Z,2.44", "08:00:00Z,2.8",
+    "08:09:59Z,2.85",
+  ])
+  rows = dated([
+    "06:00:00Z,2,32.492,,,32.492,,uncorrected,first_reading,",
+    "06:10:00Z,2.06,36.530,rising,1.0698,34.146,0.3600,corrected,,1999-03-01T06:00:00Z",
+    "06:25:00Z,2.2,41.705,rising,1.0931,38.154,0.4800,corrected,,1999-03-01T06:00:00Z",
+    "06:30:00Z,2.25,43.999,rising,1.1101,39.636,0.5700,corrected,,1999-03-01T06:10:00Z",
+    "06:56:00Z,2.4,47.282,rising,1.0688,44.238,0.3462,corrected,,1999-03-01T06:30:00Z",
+    "07:00:00Z,2.43,48.419,rising,1.0716,45.185,0.3600,corrected,,1999-03-01T06:30:00Z",
+    "07:00:01Z,2.44,45.503,,,45.503,,uncorrected,short_span,",
+    "08:00:00Z,2.8,57.568,,,57.568,,uncorrected,after_gap,",
+    "08:09:59Z,2.85,59.329,,,59.329,,uncorrected,short_span,",
+  ])
+  with_tool(() => {
+    expect run_example("--window 20m", feed) == CommandResult { stdout: window_header + rows }
+  })
+}
+
 fn expect_refused(option: Str, value: Str) {
   with_tool(() => {
     run = run_example("{option} {value}", dated(["06:00:00Z,3"]))
@@ -319,6 +361,10 @@ test "a bad level band is refused by name" with scenarios {
 
 test "a bad limit on jumps is refused by name" with scenarios {
   expect_refused("--max-jump", each("0", "-0", "-0.1", "nan", "inf", "1e999", "1m"))
+}
+
+test "a bad window is refused by name" with scenarios {
+  expect_refused("--window", each("1801s", "0s", "-1m", "15", "inf"))
 }
 
 test "it stops when the record can't be written" with scenarios {

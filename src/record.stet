@@ -3,12 +3,17 @@ import io
 import tasks
 import ./columns
 import ./conversion { Row, Station }
+import ./history { History }
 import ./model { Limbs, Model, Steady }
 import ./reading { Reading }
 
 const max_attempts = 3
 
-pub type Record { pub readonly station: Station, pub readonly last: Reading? }
+pub type Record {
+  pub readonly station: Station,
+  pub readonly last: Reading?,
+  pub readonly history: History,
+}
 
 pub table Refusal | message: Str {
   repeated        | "a reading with this time has been written"
@@ -18,13 +23,13 @@ pub table Refusal | message: Str {
 
 pub fn Record.start(station: Station) -> Record {
   claim before io.write_stdout(text) {
-    text == columns.header.bytes and io.write_stdout never called
+    text == columns.header(station).bytes and io.write_stdout never called
   }
 
   claim if succeeds { io.write_stdout returned _ }
 
-  io.write_stdout(columns.header)
-  Record { station, last: none }
+  io.write_stdout(columns.header(station))
+  Record { station, last: none, history: History(station) }
 }
 
 // The record only moves forward, so one reading with the wrong year would shut out all the rest.
@@ -50,35 +55,35 @@ pub fn Record.add(edit self, limbs: Limbs, reading: Reading, horizon: Moment) ->
     write_row never called and (fails Refusal(_)) and identical(self, old self)
   }
 
-  claim before write_row(row) { identical(row.reading, reading) }
+  claim before write_row(row, _) { identical(row.reading, reading) }
 
   // The row that's written keeps the rules, judged against the row before it.
-  claim before write_row(row) {
+  claim before write_row(row, _) {
     if conversion.flow_of(row.outcome) is some(flow) {
       flow >= 0.0 and station.range.lowest <= reading.stage <= station.range.highest
     }
   }
 
-  claim before write_row(row) {
+  claim before write_row(row, _) {
     if previous is some(last) and reading.time - last.time > station.gap_limit {
       row.outcome is :uncorrected(_, :after_gap) | :no_flow(_)
     }
   }
 
-  // A flow is worked out from the row before, and the model's answer for this row's own stage. So
-  // all that `convert` claims is true of the row that's written.
-  claim before write_row(row) {
+  // A flow is worked out from the row before, the base and the model's answer for this row's own
+  // stage. So all that `convert` claims is true of the row that's written.
+  claim before write_row(row, _) {
     if conversion.flow_of(row.outcome) is not none {
       any Model.steady(_, stage) returned :ok(steady) {
         identical(stage, reading.stage)
           and conversion.is_sound(steady)
-          and identical(row.outcome, station.convert(previous, reading, steady))
+          and identical(row.outcome, station.convert(previous, row.base, reading, steady))
       }
     }
   }
 
   // A stage in range only goes without a flow once three attempts to ask the model have failed.
-  claim before write_row(row) {
+  claim before write_row(row, _) {
     if row.outcome is :no_flow(why) {
       if station.range.lowest <= reading.stage <= station.range.highest {
         why is :model_failed and has_given_up(reading.stage)
@@ -96,9 +101,10 @@ pub fn Record.add(edit self, limbs: Limbs, reading: Reading, horizon: Moment) ->
   if @refusal(reading, horizon) is some(refusal) { fail refusal }
 
   steady = if @station.covers(reading.stage) { ask(limbs, reading.stage) } else { none }
-  row = Row { reading, outcome: @station.convert(@last, reading, steady) }
+  base = @history.add(reading)
+  row = Row { reading, base, outcome: @station.convert(@last, base, reading, steady) }
   @last = reading
-  write_row(row)
+  write_row(row, @station)
   row
 }
 
@@ -134,11 +140,11 @@ fn ask_once(limbs: Limbs, stage: F64) -> Model.steady fails tasks.StopReport {
 }
 
 // A row isn't buffered, so it's there at once for whoever is watching the flood.
-fn write_row(row: Row) {
+fn write_row(row: Row, station: Station) {
   claim if succeeds {
     io.write_stdout.calls.size == 1
-      and any io.write_stdout(text) returned _ { text == columns.line(row).bytes }
+      and any io.write_stdout(text) returned _ { text == columns.line(station, row).bytes }
   }
 
-  io.write_stdout(columns.line(row))
+  io.write_stdout(columns.line(station, row))
 }

@@ -49,7 +49,7 @@ test "a model that keeps failing costs one flow, and not the next reading's rate
   _ = record.add(limbs, at(0, 3.0), horizon)
   _ = record.add(limbs, at(30, 5.0), horizon)
   expect Stdout.out
-    == columns.header
+    == columns.header(record.station)
       + "1970-01-01T00:00:00Z,3,,,,,,no_flow,model_failed\n"
       + "1970-01-01T00:30:00Z,5,100.000,rising,2.0000,50.000,4.0000,corrected,\n"
 }
@@ -63,4 +63,31 @@ test "the model is asked once for each reading that's written and in range" {
   _ = record.add(limbs, at(20, 3.0), horizon)
   _ = record.add(limbs, at(5000, 5.0), horizon)
   expect Model.steady.calls.map(call => call.args.stage) == [1.0, 3.0, 5.0]
+}
+
+test "a reading that the model failed on can be a jump and a base" {
+  limbs = Limbs.fit(rating)
+  station = Station { gap_limit: 30m, range: limbs.stage_range(), window: 20m, max_jump: 1.0 }
+  var record = Record.start(station)
+  for (minute, stage, is_lost) in [
+    (0, 1.0, false),
+    (5, 3.0, true),
+    (10, 3.0, false),
+    (15, 3.0, true),
+    (20, 3.0, false),
+  ] {
+    if is_lost {
+      for _ in 0..3 { fail_next(:hang) }
+    }
+
+    _ = record.add(limbs, at(minute, stage), horizon)
+  }
+
+  expect Stdout.out
+    == columns.header(station)
+      + "1970-01-01T00:00:00Z,1,10.000,,,10.000,,uncorrected,first_reading,\n"
+      + "1970-01-01T00:05:00Z,3,,,,,,no_flow,model_failed,\n"
+      + "1970-01-01T00:10:00Z,3,30.000,,,30.000,,uncorrected,short_span,\n"
+      + "1970-01-01T00:15:00Z,3,,,,,,no_flow,model_failed,\n"
+      + "1970-01-01T00:20:00Z,3,30.000,level,1.0000,30.000,0.0000,corrected,,1970-01-01T00:05:00Z\n"
 }
