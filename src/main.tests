@@ -348,6 +348,75 @@ test "a window takes the nearest base among uneven readings" with scenarios {
   })
 }
 
+test "a window passes over lines that are left out, and stops at a stretch's start" with scenarios {
+  feed = dated([
+    "06:00:00Z,4", "06:05:00Z,3.98", "06:05:00Z,3.5", "06:07:00Z,oops",
+    "06:10:00Z,3.95", "06:12:00Z,-9999", "06:15:00Z,3.93", "06:18:00Z,3.92",
+    "06:20:00Z,3.9", "06:50:01Z,3.8", "06:52:00Z,3.79", "06:55:01Z,3.77",
+  ])
+  rows = dated([
+    "06:00:00Z,4,105.595,,,105.595,,uncorrected,first_reading,",
+    "06:05:00Z,3.98,99.562,falling,0.9509,104.706,-0.2400,corrected,,1999-03-01T06:00:00Z",
+    "06:10:00Z,3.95,96.969,falling,0.9380,103.376,-0.3000,corrected,,1999-03-01T06:00:00Z",
+    "06:12:00Z,-9999,,,,,,no_flow,out_of_range,",
+    "06:15:00Z,3.93,102.493,,,102.493,,uncorrected,after_out_of_range,",
+    "06:18:00Z,3.92,102.052,,,102.052,,uncorrected,short_span,",
+    "06:20:00Z,3.9,93.570,falling,0.9249,101.172,-0.3600,corrected,,1999-03-01T06:15:00Z",
+    "06:50:01Z,3.8,96.813,,,96.813,,uncorrected,after_gap,",
+    "06:52:00Z,3.79,96.381,,,96.381,,uncorrected,short_span,",
+    "06:55:01Z,3.77,88.313,falling,0.9246,95.519,-0.3600,corrected,,1999-03-01T06:50:01Z",
+  ])
+  with_tool(() => {
+    run = run_example("--window 10m", feed)
+    expect run.exit_code == 1 and run.stdout == window_header + rows
+    expect run.stderr.lines().size == 2 and run.stderr.contains("line 4")
+  })
+}
+
+test "a row that's too fast shows its base, and can be one" with scenarios {
+  feed = dated([
+    "06:00:00Z,3", "06:02:00Z,3.01", "06:04:00Z,3.7", "06:06:00Z,3.71",
+    "06:08:00Z,3.72",
+  ])
+  rows = dated([
+    "06:00:00Z,3,64.722,,,64.722,,uncorrected,first_reading,",
+    "06:02:00Z,3.01,68.878,rising,1.0583,65.087,0.3000,corrected,,1999-03-01T06:00:00Z",
+    "06:04:00Z,3.7,92.522,rising,,92.522,10.5000,uncorrected,too_fast,1999-03-01T06:00:00Z",
+    "06:06:00Z,3.71,92.948,rising,,92.948,10.5000,uncorrected,too_fast,1999-03-01T06:02:00Z",
+    "06:08:00Z,3.72,98.862,rising,1.0588,93.375,0.3000,corrected,,1999-03-01T06:04:00Z",
+  ])
+  with_tool(() => {
+    expect run_example("--window 4m", feed) == CommandResult { stdout: window_header + rows }
+  })
+}
+
+test "a window, a level band and a limit on jumps work together" with scenarios {
+  feed = dated([
+    "06:00:00Z,3", "06:01:00Z,3.004", "06:02:00Z,3.001", "06:03:00Z,3.002",
+    "06:04:00Z,3.012", "06:05:00Z,3.32", "06:06:00Z,3.025", "06:07:00Z,3.03",
+    "06:08:00Z,3.041", "06:09:00Z,3.046", "06:10:00Z,3.055",
+  ])
+  rows = dated([
+    "06:00:00Z,3,64.722,,,64.722,,uncorrected,first_reading,",
+    "06:01:00Z,3.004,64.868,,,64.868,,uncorrected,short_span,",
+    "06:02:00Z,3.001,64.758,level,1.0000,64.758,0.0300,corrected,,1999-03-01T06:00:00Z",
+    "06:03:00Z,3.002,64.795,level,1.0000,64.795,0.0400,corrected,,1999-03-01T06:00:00Z",
+    "06:04:00Z,3.012,67.211,rising,1.0315,65.160,0.1600,corrected,,1999-03-01T06:01:00Z",
+    "06:05:00Z,3.32,76.898,,,76.898,,uncorrected,jump,",
+    "06:06:00Z,3.025,65.636,,,65.636,,uncorrected,jump,",
+    "06:07:00Z,3.03,65.820,,,65.820,,uncorrected,short_span,",
+    "06:08:00Z,3.041,72.285,rising,1.0915,66.225,0.4800,corrected,,1999-03-01T06:06:00Z",
+    "06:09:00Z,3.046,71.753,rising,1.0805,66.409,0.4200,corrected,,1999-03-01T06:06:00Z",
+    "06:10:00Z,3.055,73.087,rising,1.0951,66.742,0.5000,corrected,,1999-03-01T06:07:00Z",
+  ])
+  with_tool(() => {
+    write_file("feed", "time,stage\n{feed}")
+    write_file("rating", example)
+    expect run_command("--window 3m --level-band 0.05 --max-jump 0.1 {usual} feed")
+      == CommandResult { stdout: window_header + rows }
+  })
+}
+
 fn expect_refused(option: Str, value: Str) {
   with_tool(() => {
     run = run_example("{option} {value}", dated(["06:00:00Z,3"]))
@@ -381,6 +450,7 @@ test "it stops when the record can't be written" with scenarios {
 type Gauge {
   gap_limit: Duration = 30m,
   bed: F64 = 0.0,
+  window: Duration? = none,
   level_band: F64? = none,
   max_jump: F64? = none,
 }
@@ -396,6 +466,7 @@ fn Gauge.rating(self) -> Text {
 
 fn Gauge.options(self) -> Text {
   var options = "--gap-limit {@gap_limit}"
+  if @window is some(window) { options.add(" --window {window}") }
   if @level_band is some(band) { options.add(" --level-band {band}") }
   if @max_jump is some(jump) { options.add(" --max-jump {jump}") }
   options
@@ -403,9 +474,12 @@ fn Gauge.options(self) -> Text {
 
 fn number(field: Str) -> F64 { field.to_float() else panic("the field isn't a number") }
 
+// The time and the depth of a reading that gets a row.
+type Kept = (Moment, F64)
+
 // Runs the command, and compares every field of its record with a plain version of the spec.
 fn Gauge.expect_record(self, samples: [Sample]) {
-  var feed = "", now = Moment.epoch(), kept = List<(Moment, F64)>()
+  var feed = "", now = Moment.epoch(), kept = List<Kept>()
   for sample in samples {
     now += sample.after
     feed.add("{time.Timestamp.of(now)},{" ".repeat(sample.padding)}{@bed + sample.depth}\n")
@@ -419,13 +493,42 @@ fn Gauge.expect_record(self, samples: [Sample]) {
     expect run.stderr.lines().size == samples.size - kept.size
     rows = run.stdout.lines()
     expect rows.size == kept.size + 1
-    for i, reading in kept { @expect_row(rows[i + 1], kept.get(i - 1), reading) }
+    for i, reading in kept { @expect_row(rows[i + 1], kept[..i], reading) }
   })
 }
 
-fn Gauge.expect_row(self, row: Str, previous: (Moment, F64)?, reading: (Moment, F64)) {
+// Returns why a reading doesn't carry on the stretch of the one before, if it doesn't.
+fn Gauge.break_before(self, previous: Kept?, reading: Kept) -> Str? {
   (at, depth) = reading
-  fields = row.split(',').list()
+  if depth < 1.0 or depth > 5.0 { return "out_of_range" }
+  (then, was) = previous else return "first_reading"
+  if at - then > @gap_limit { return "after_gap" }
+  if was < 1.0 or was > 5.0 { return "after_out_of_range" }
+  if @max_jump is some(jump) and (depth - was).abs() > jump { "jump" } else { none }
+}
+
+// Looks through every earlier row of the reading's stretch.
+fn Gauge.base(self, earlier: [Kept], reading: Kept) -> Kept? {
+  all = earlier + [reading]
+  var start = earlier.size
+  while @break_before(all.get(start - 1), all[start]) is none { start -= 1 }
+
+  stretch = earlier[start..]
+  window = @window else return stretch.last()
+  stretch
+    .filter(((then, _)) => window <= 2 * (reading.0 - then) and reading.0 - then <= @gap_limit)
+    .min_by(((then, _)) => ((reading.0 - then - window).abs(), then))
+}
+
+fn Gauge.expect_row(self, row: Str, earlier: [Kept], reading: Kept) {
+  (at, depth) = reading
+  base = @base(earlier, reading)
+  var fields = row.split(',').list()
+  if @window is not none {
+    rate_from = fields.pop() else panic("not a row")
+    expect if base is some((then, _)) { time.parse(rate_from) == then } else { rate_from == "" }
+  }
+
   [when, stage, flow, limb, factor, steady, rate, status, reason] = fields else panic("not a row")
   expect time.parse(when) == at and number(stage) == @bed + depth
   if depth < 1.0 or depth > 5.0 {
@@ -434,19 +537,9 @@ fn Gauge.expect_row(self, row: Str, previous: (Moment, F64)?, reading: (Moment, 
   }
 
   expect number(steady) == 10.0 * depth
-  (then, was) = previous else {
-    expect fields[2..].join(",") == "{steady},,,{steady},,uncorrected,first_reading"
-    return
-  }
-
-  if at - then > @gap_limit or was < 1.0 or was > 5.0 {
-    why = if at - then > @gap_limit { "after_gap" } else { "after_out_of_range" }
+  (then, was) = base else {
+    why = @break_before(earlier.last(), reading) else "short_span"
     expect fields[2..].join(",") == "{steady},,,{steady},,uncorrected,{why}"
-    return
-  }
-
-  if @max_jump is some(jump) and (depth - was).abs() > jump {
-    expect fields[2..].join(",") == "{steady},,,{steady},,uncorrected,jump"
     return
   }
 
@@ -533,8 +626,10 @@ table MaxJump | meters: F64? {
 }
 
 type FewMinutes = Int where -1 <= it <= 12
+type WindowMinutes = Int where 1 <= it <= 10
 
 test "any feed and options give the record that the spec describes" (
+  minutes_back: WindowMinutes?,
   band: LevelBand,
   jump: MaxJump,
   steps: List<(FewMinutes, HalfMeters)>,
@@ -543,7 +638,24 @@ test "any feed and options give the record that the spec describes" (
     Sample { after: minutes * 1m, depth: F64(half_meters) / 2.0 }
   })
 
-  Gauge { gap_limit: 10m, level_band: band.rate, max_jump: jump.meters }.expect_record(samples)
+  window = minutes_back.map(minutes => minutes * 1m)
+  gauge = Gauge { gap_limit: 10m, window, level_band: band.rate, max_jump: jump.meters }
+  gauge.expect_record(samples)
+}
+
+type ShortStep = Int where 1 <= it <= 4
+
+// The feeds above seldom go far without a break, so few of their rows have many bases to choose
+// from.
+test "a long stretch gives the record that the spec describes" (
+  minutes_back: WindowMinutes,
+  steps: List<(ShortStep, Bool)>,
+) with scenarios {
+  samples = steps.map(((half_minutes, is_high)) => {
+    Sample { after: half_minutes * 30s, depth: if is_high { 3.125 } else { 3.0 } }
+  })
+
+  Gauge { gap_limit: 10m, window: minutes_back * 1m }.expect_record(samples)
 }
 
 type Kind = reading | noise | blank | comment | heading
