@@ -18,6 +18,7 @@ if not os.path.isdir("/proc/self"):
 
 RATING = pathlib.Path(__file__).parent.parent / "example" / "rating.csv"
 COMMAND = [os.environ["PROGRAM"], "--gap-limit", "30m", "rating.csv"]
+WITH_WINDOW = COMMAND + ["--window", "20m", "--level-band", "0.05", "--max-jump", "0.1"]
 
 
 def flood(count):
@@ -42,9 +43,9 @@ def signal_model(process, how):
             os.kill(pid, how)
 
 
-def undisturbed(readings):
+def undisturbed(readings, command=COMMAND):
     shutil.copy(RATING, "rating.csv")
-    return subprocess.run(COMMAND, input=b"".join(readings), stdout=subprocess.PIPE, check=True).stdout
+    return subprocess.run(command, input=b"".join(readings), stdout=subprocess.PIPE, check=True).stdout
 
 
 def exchange(process, reading):
@@ -53,10 +54,10 @@ def exchange(process, reading):
     return process.stdout.readline()
 
 
-def crashes_between_readings_change_nothing():
+def crashes_between_readings_change_nothing(command):
     readings = list(flood(100))
-    expected = undisturbed(readings)
-    with subprocess.Popen(COMMAND, stdin=subprocess.PIPE, stdout=subprocess.PIPE) as process:
+    expected = undisturbed(readings, command)
+    with subprocess.Popen(command, stdin=subprocess.PIPE, stdout=subprocess.PIPE) as process:
         record = process.stdout.readline()
         os.remove("rating.csv")
         for index, reading in enumerate(readings):
@@ -171,7 +172,8 @@ def the_exit_code_does_not_depend_on_the_model():
         assert process.returncode == code and seconds < 8, (end.__name__, how.name, process.returncode, seconds)
 
 
-crashes_between_readings_change_nothing()
+crashes_between_readings_change_nothing(COMMAND)
+crashes_between_readings_change_nothing(WITH_WINDOW)
 crashes_during_calls_change_nothing()
 a_stall_costs_only_the_flow_that_was_waiting(signal.SIGCONT)
 a_stall_costs_only_the_flow_that_was_waiting(signal.SIGKILL)
