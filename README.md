@@ -29,10 +29,12 @@ Both inputs are CSV without quotes, with lines that end in LF or CR LF. They may
 
 A rating file is refused if any point has more than twice the flow of another at the same stage or a higher one. That's any two points, on either limb, in the rating's range or not, and the message names the lines of one such pair. Exactly twice is accepted. No check can find every slip: smaller mistakes, a wrong flow at either end that has nothing to be compared with, and swapped limbs can still pass.
 
+The check is a pure ratio, so it's strict near zero flow: 0.05 on the rising limb and 0.02 on the falling one, at the same stage, is refused. Leave such points out of the file. Their stages may then be out of range.
+
 The model (looprating/) fits a smooth curve through each limb's points. At a stage, it finds the steady flow and the k for which the Jones formula, flow = steady flow × √(1 + k × rate), gives both limbs.
 
 ## Output
-Each row is written as soon as its reading arrives. `correction` is the factor that the steady flow was multiplied by. `rate` comes from this reading and the one before, and `limb` is `rising`, `falling` or `level`. A field that isn't known is empty.
+Each row is written as soon as its reading arrives. `correction` is the factor that the steady flow was multiplied by. `rate` comes from this reading and its *base*, which is the row before unless there's a `--window`, and `limb` is `rising`, `falling` or `level`. A field that isn't known is empty.
 
 | status | reason | |
 |-|-|-|
@@ -40,15 +42,38 @@ Each row is written as soon as its reading arrives. `correction` is the factor t
 | `uncorrected` | `first_reading` | There's no earlier reading. |
 | | `after_gap` | The reading before is further back than the gap limit. |
 | | `after_out_of_range` | The reading before was out of range, and may be a sensor's error code. |
+| | `jump` | The stage changed by more than `--max-jump` since the reading before. |
+| | `short_span` | No earlier reading can be the base for this `--window`. |
 | | `too_fast` | At this rate the factor would be below 0.5 or above 2, or the formula has no answer. |
 | `no_flow` | `out_of_range` | The stage is outside the rating's range. |
 | | `model_failed` | The model failed three times on this reading. |
 
-A correction is only applied if its factor, before rounding, is from 0.5 to 2, ends included. The rate isn't smoothed, so noise within those limits still shows in the flow. A `too_fast` row has the steady flow, its limb and its rate, and the next reading still takes its rate from it.
+If several reasons apply, a `no_flow` one comes first, and then the first in the table.
+
+A correction is only applied if its factor, before rounding, is from 0.5 to 2, ends included. Noise within those limits still shows in the flow, unless you use the options below. A `too_fast` row has the steady flow, its limb and its rate, and can still be a later reading's base.
 
 A line is left out, and reported on standard error, if it has no line ending, can't be read, isn't later than the last row, or is more than `--max-ahead` (1h by default) ahead of the machine's clock. Raise `--max-ahead` if the machine's clock is behind the logger's, or every reading may be left out.
 
 The exit code is 0 if all went well, 1 if a line was left out or a flow was lost to the model, 2 if an option is wrong or an input can't be used, and 3 if the record can't be written. 101 means that the command itself crashed.
+
+## A noisy sensor
+A few millimeters of noise between close readings look like a fast rise or fall. Three options deal with that, alone or together. For readings a minute apart, with about 5 mm of noise, start with:
+
+    out/loopflow --gap-limit 30m --window 15m --level-band 0.05 --max-jump 0.1 example/rating.csv
+
+On a simulated 48-hour flood, that takes the error in the flow from 9% rms to 1%, and the swings between `rising` and `falling` from over a thousand to a handful. Keep `--max-jump` above the most that your river can really move between two readings.
+
+A *stretch* is a series of consecutive rows in range, with no gap or jump between them. It includes `too_fast` and `model_failed` rows, and a line that's left out plays no part. No rate reaches outside its stretch.
+
+- **`--window TIME`** takes each rate from about that far back. It's more than 0, and at most the gap limit. Of the stretch's earlier rows that are from half the window to the gap limit back, ends included, the base is the one that's nearest to a window back, or the older on a tie. If there's none, the row is `short_span`. The header and every row gain a last column, `rate_from`, which is the base's time, or empty if the row has no rate.
+- **`--level-band RATE`** is in m/h, and 0 or more. If the rate as it's printed is from −RATE to RATE, ends included, the row is `level` and `corrected`, with the steady flow, a correction of `1.0000` and its rate. It's never `too_fast`. Outside the band, the whole rate is used.
+- **`--max-jump METERS`** is more than 0. A reading is a `jump` if it and the row before are in range and within the gap limit, and their stages differ by more than that, once the difference is rounded to four places. It begins a new stretch, so a spike and its return are both jumps, and a lasting step is one.
+
+`jump` and `short_span` rows have the steady flow, and no limb, correction or rate. They aren't reported on standard error, and don't change the exit code.
+
+**A window makes the rate lag,** by about half the window, so the limb turns that much after the crest. Use it with `--max-jump`, or a spike is spread over the window and can pass as a sound correction.
+
+**A spike's steady flow is still written.** It's the flow for a stage that the river never had, so check the `jump` rows before you use their flows.
 
 ## If the model freezes
 A frozen model hasn't crashed, so it isn't restarted. Each reading in range then waits about 6 seconds and is written as `no_flow` and `model_failed`, and standard error says that the model failed. Kill the model's process, and the flows come back, though the rows already written stay as they are:
