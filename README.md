@@ -87,18 +87,21 @@ The model is the process whose command is in loopflow.foreign/. Leave both `loop
 These are proved of a whole run, whatever the feed holds and whatever the model answers. They're about the rows before they're turned into text.
 - A line that has a time, a comma and a number is a reading if it was found to have an ending, and no row comes from any other line. Finding the ending is only tested.
 - Each reading that's later than the last row, and no more than `--max-ahead` ahead of the clock, is written exactly once, before the next line is read, even if the model fails. There are no other rows, and each is later than all the rows before it.
-- A rate of rise is only given when the row before is in range and within `--gap-limit`, and comes from those two readings alone. A reading after a gap gets the steady flow, marked uncorrected, unless it gets no flow. The reason that's given for an uncorrected row is true.
-- Each flow comes from the model's answer for that row's own stage. It's corrected by the Jones formula whenever the row before is in range and within the gap limit, and the formula gives a finite flow with a factor from 0.5 to 2.
+- A rate of rise comes from the row's reading and its base alone. They're at most `--gap-limit` apart, and at least half of any `--window`, with no gap, stage out of range or jump between them.
+- A row has a base exactly when the rule for `--window` gives one, and it's that one, whatever the model did. With no window, it's the row before, if that's in the same stretch. Only a window's worth of readings, and one or two more, are kept to choose from.
+- A reading after a gap, a jump, and any other reading with no base get the steady flow, marked uncorrected, unless they get no flow. The reason that's given for an uncorrected row is true.
+- Each flow comes from the model's answer for that row's own stage. If the rate is in the level band, it's the steady flow. Otherwise it's corrected by the Jones formula whenever the row has a base, and the formula gives a finite flow with a factor from 0.5 to 2.
 - A flow is finite and not negative, and is only given for a stage in the range that the model reported. A stage in that range only goes without one after three attempts to ask the model for it have failed.
-- A flow is never more than twice the steady flow, nor less than half of it. A rising river is never given less than the steady flow, nor a falling one more.
+- A flow is never more than twice the steady flow, nor less than half of it. A river that has risen since the base is never given less than the steady flow, nor one that has fallen more.
 - Except after `--help`, the exit code is only 0 or 1 if the feed was read to its end. It's then 1 exactly when a line was left out or a flow was lost to the model.
 - No line can crash the code that parses it, converts it or formats its row.
 
 **Where the proofs stop:**
 - They start from the parsed options, the contents of each line and whether it was ended, and the model's answers, and take Stet's reading of a time or a number as right.
+- They take the rounding to four places as right, for the level band and for jumps. That's only tested.
 - An attempt that crashes counts as a failed one, whether or not it reached the model. So they don't say that a sound model's attempts succeed.
 - They end where a row's text is handed to standard output, and don't say what that text is.
 
 **Checked at run time:** each steady flow and k from the model is finite and not negative. An answer that isn't counts as a failure of the model.
 
-**Only tested:** the Go model and its range, refusing a rating file, reading the options, opening the files, splitting the feed into lines and finding their endings, the text of the rows, the reports on standard error, the choice between exit codes 2 and 3, and rebuilding the model. Whole runs are compared with a plain version of the spec, with short and long gap limits, stages below the datum and long lines. test/crash.py kills the model hundreds of times in 200,000 readings, and expects the same record as without. It also stalls the model, and expects that to cost only the flow that was waiting, and not to delay the exit or change its code. Killing a stalled model has to bring the flows back.
+**Only tested:** the Go model and its range, refusing a rating file, reading the options, opening the files, splitting the feed into lines and finding their endings, the text of the rows (including `rate_from`, and the `level` and `1.0000` of a row in the band), the reports on standard error, the choice between exit codes 2 and 3, and rebuilding the model. Whole runs are compared with a plain version of the spec, with short and long gap limits, each mix of the options for noise, stages below the datum and long lines. test/window.py runs a noisy flood, and a week of one-second readings with a one-hour window. test/crash.py kills the model hundreds of times in 200,000 readings, and expects the same record as without. It also stalls the model, and expects that to cost only the flow that was waiting, and not to delay the exit or change its code. Killing a stalled model has to bring the flows back.

@@ -2,14 +2,16 @@
 import ./model { StageRange, Steady }
 import ./reading { Reading }
 
+pub type Window = Duration where it > 0s, "has to be more than 0"
+
 // What stays the same for a whole flood.
 pub data Station {
   gap_limit: Duration,
   range: StageRange,
-  window: Duration? = none,
+  window: Window? = none,
   level_band: F64? = none,
   max_jump: F64? = none,
-}
+} where if window is some(span) { span <= gap_limit }
 
 // Any rate in the outcome comes from `base` and `reading`.
 pub data Row { reading: Reading, base: Reading? = none, outcome: Outcome }
@@ -42,6 +44,8 @@ fn Station.is_jump(self, before: Reading, after: Reading) -> Bool {
 
 // A stretch is a series of rows in range, with no gap or jump between them.
 pub fn Station.is_same_stretch(self, before: Reading, after: Reading) -> Bool {
+  claim result == are_joined(self, before, after)
+
   @covers(before.stage)
     and @covers(after.stage)
     and after.time - before.time <= @gap_limit
@@ -50,6 +54,14 @@ pub fn Station.is_same_stretch(self, before: Reading, after: Reading) -> Bool {
 
 pub spec fn differ_too_much(station: Station, earlier: Reading, later: Reading) -> Bool {
   station.max_jump is some(limit) and to_four_places((later.stage - earlier.stage).abs()) > limit
+}
+
+// Both stages are in range, and there's no gap or jump between them.
+pub spec fn are_joined(station: Station, earlier: Reading, later: Reading) -> Bool {
+  station.range.lowest <= earlier.stage <= station.range.highest
+    and station.range.lowest <= later.stage <= station.range.highest
+    and later.time - earlier.time <= station.gap_limit
+    and not differ_too_much(station, earlier, later)
 }
 
 pub spec fn flow_of(outcome: Outcome) -> F64? {
@@ -105,7 +117,7 @@ pub fn Station.convert(
   reading: Reading,
   steady: Steady?,
 ) -> Outcome {
-  require if base is some(earlier) { earlier.time < reading.time }
+  proved require if base is some(earlier) { earlier.time < reading.time }
   proved require if steady is some(given) { is_sound(given) }
   claim never panics
 
@@ -175,7 +187,8 @@ pub fn Station.convert(
       :jump => previous is some(earlier)
         and @range.lowest <= earlier.stage <= @range.highest
         and differ_too_much(self, earlier, reading)
-      :short_span => base is none
+      :short_span =>
+        base is none and previous is some(earlier) and are_joined(self, earlier, reading)
       :too_fast(_) => true  // `rests_on` covers this one.
     }
   }

@@ -6,9 +6,9 @@ import io
 import reopen
 import system
 import tasks
-import ./conversion { Station }
+import ./conversion { Station, Window }
 import ./model { Limbs, Model }
-import ./reading { Line }
+import ./reading { Line, Reading }
 import ./record { Record }
 
 // Converts river stage to flow, corrected for the rate of rise.
@@ -24,7 +24,6 @@ data Options {
 
 type GapLimit = Duration where it > 0s, "has to be more than 0"
 type Lead = Duration where it >= 0s, "can't be negative"
-type Window = Duration where it > 0s, "has to be more than 0"
 type Band = F64 where it.is_finite() and it >= 0.0, "has to be finite, and 0 or more"
 type Jump = F64 where it.is_finite() and it > 0.0, "has to be finite, and more than 0"
 
@@ -120,6 +119,15 @@ spec fn is_up_to_date(max_ahead: Lead) -> Bool {
   }
 }
 
+spec fn is_all_that_was_written(readings: [Reading]) -> Bool {
+  (every record.write_row(row, _) returned _ {
+    any kept in readings { identical(kept, row.reading) }
+  })
+    and every kept in readings {
+      any record.write_row(row, _) returned _ { identical(kept, row.reading) }
+    }
+}
+
 // Returns whether every line was converted. A bad line doesn't stop the ones after it.
 fn convert_feed(station: Station, limbs: Limbs, take feed: io.Reader, max_ahead: Lead) -> Bool {
   // Each row is later than every row before it, so none is repeated or out of order.
@@ -152,6 +160,9 @@ fn convert_feed(station: Station, limbs: Limbs, take feed: io.Reader, max_ahead:
       none => record.write_row never called
     }
   }
+
+  // Bases are chosen from all the rows that have been written, and from nothing else.
+  claim before Record.add(log) { is_all_that_was_written(log.history.all) }
 
   // A rate of rise never spans a gap between two rows.
   claim before record.write_row(row, _) {
@@ -191,6 +202,7 @@ fn convert_feed(station: Station, limbs: Limbs, take feed: io.Reader, max_ahead:
     }
 
     invariant if log.last is none { record.write_row never called }
+    invariant is_all_that_was_written(log.history.all)
 
     // Each line is dealt with before the next is read.
     invariant is_up_to_date(max_ahead)

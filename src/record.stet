@@ -14,6 +14,7 @@ pub type Record {
   pub readonly last: Reading?,
   pub readonly history: History,
 }
+  claim identical(@history.station, @station) and identical(@history.all.last(), @last)
 
 pub table Refusal | message: Str {
   repeated        | "a reading with this time has been written"
@@ -45,6 +46,7 @@ fn Record.refusal(self, reading: Reading, horizon: Moment) -> Refusal? {
 pub fn Record.add(edit self, limbs: Limbs, reading: Reading, horizon: Moment) -> Row {
   spec previous = old @last
   spec station = old @station
+  spec earlier = old @history.all
   spec is_next =
     reading.time <= horizon and (if previous is some(last) { last.time < reading.time })
 
@@ -56,6 +58,42 @@ pub fn Record.add(edit self, limbs: Limbs, reading: Reading, horizon: Moment) ->
   }
 
   claim before write_row(row, _) { identical(row.reading, reading) }
+
+  // The base is chosen from the earlier readings alone, whatever the model does.
+  claim before write_row(row, _) { history.is_base(station, earlier, row.base, reading) }
+  claim if is_next { identical(@history.all, earlier + [reading]) }
+
+  // A rate comes from this reading and its base, which are at most the gap limit apart, and at
+  // least half of any window.
+  claim before write_row(row, _) {
+    if conversion.rate_of(row.outcome) is some(rate) {
+      row.base is some(base)
+        and identical(rate, conversion.meters_an_hour(base, reading))
+        and reading.time - base.time <= station.gap_limit
+        and (if station.window is some(window) { 2 * (reading.time - base.time) >= window })
+    }
+  }
+
+  // No rate reaches across a gap, a stage out of range or a jump.
+  claim before write_row(row, _) {
+    if row.base is some(base) {
+      all = earlier + [reading]
+      every i in 1..all.size {
+        if all[i].time > base.time { conversion.are_joined(station, all[i - 1], all[i]) }
+      }
+    }
+  }
+
+  // With no window, the base is the row before, if that's in the same stretch.
+  claim before write_row(row, _) {
+    if station.window is none {
+      if previous is some(last) and conversion.are_joined(station, last, reading) {
+        identical(row.base, previous)
+      } else {
+        row.base is none
+      }
+    }
+  }
 
   // The row that's written keeps the rules, judged against the row before it.
   claim before write_row(row, _) {
