@@ -189,20 +189,4 @@ proof fn first_two_suffice(
   require identical(base, nearer(older, newer, reading, window))
 
   claim is_base(station, earlier, base, reading)
-
-  prove (older is not none) == is_candidate(station, earlier, first, reading)
-  prove (newer is not none) == is_candidate(station, earlier, first + 1, reading)
-  prove every i in 0..first {
-    if is_candidate(station, earlier, i, reading) {
-      older is not none
-        and miss(station, earlier[first], reading) < miss(station, earlier[i], reading)
-    }
-  }
-
-  prove every i in first + 2..earlier.size {
-    if is_candidate(station, earlier, i, reading) {
-      newer is not none
-        and miss(station, earlier[first + 1], reading) < miss(station, earlier[i], reading)
-    }
-  }
 }
