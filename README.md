@@ -104,4 +104,4 @@ These are proved of a whole run, whatever the feed holds and whatever the model 
 
 **Checked at run time:** each steady flow and k from the model is finite and not negative. An answer that isn't counts as a failure of the model.
 
-**Only tested:** the Go model and its range, refusing a rating file, reading the options, opening the files, splitting the feed into lines and finding their endings, the text of the rows (including `rate_from`, and the `level` and `1.0000` of a row in the band), the reports on standard error, the choice between exit codes 2 and 3, and rebuilding the model. Whole runs are compared with a plain version of the spec, with short and long gap limits, each mix of the options for noise, stages below the datum and long lines. test/window.py runs a noisy flood, and a week of one-second readings with a one-hour window. test/crash.py kills the model hundreds of times in 200,000 readings, and expects the same record as without. It also stalls the model, and expects that to cost only the flow that was waiting, and not to delay the exit or change its code. Killing a stalled model has to bring the flows back.
+**Only tested:** the Go model and its range, refusing a rating file, reading the options, opening the files, splitting the feed into lines and finding their endings, the text of the rows (including `rate_from`, and the `level` and `1.0000` of a row in the band), the reports on standard error, the choice between exit codes 2 and 3, and rebuilding the model. Whole runs are compared with a plain version of the spec, with short and long gap limits, drawn mixes of the options for noise, stages below the datum and long lines. test/window.py runs a noisy flood, and a week of one-second readings with a one-hour window. test/crash.py kills the model hundreds of times in 200,000 readings, and expects the same record as without. It also stalls the model, and expects that to cost only the flow that was waiting, and not to delay the exit or change its code. Killing a stalled model has to bring the flows back.
