@@ -1,7 +1,10 @@
 # Notes
 
+## Open question
+**Is it right that a long run of missing rows is a gap?** The ticket for `--missing` says that the next reading keeps its correction, and sets no limit on how long the sensor was silent. But if the last row that has a stage is further back than the gap limit, a rate from it would break rule 1 and SPEC.md. So there the rule is kept, and the reading is `after_gap`, however close together the missing rows were. As with any gap, that reason comes before `after_out_of_range` and `jump`. To bridge a longer silence, raise `--gap-limit`.
+
 ## Rules that must always hold
-1. A rate of rise never spans a gap: it comes only from two readings that are no further apart than the gap limit.
+1. A rate of rise never spans a gap: it comes only from two readings that are no further apart than the gap limit. Missing rows don't fill a gap.
 2. A reading that follows a gap gets the steady flow, and is marked uncorrected.
 3. A reported flow is never negative.
 4. No flow is given for a stage outside the rating's range.
@@ -15,12 +18,14 @@
 12. A rate's two readings are at least half of any window apart.
 13. A restart of the model changes no base.
 14. Memory doesn't grow with the feed's length.
+15. A missing-value code never gets a flow, and no rate is worked out from one.
 
 ## Other rules
 - Readings that are exactly the gap limit apart give a rate.
 - Of two readings with the same time, the first is kept. Times are kept to the microsecond, and written in UTC. A leap second counts as the second after it.
 - A last line with no ending is reported for that, even if it has another fault too. Part of the header, such as `time,st`, isn't the header.
 - A line that's left out plays no part in any rate. A reading that the model failed on still does: it can be a base, and it can be a jump.
+- A stage is compared with `--missing` once both have been read as 64-bit floats, with no other rounding. So `-0` matches `0`, and `-9999.0001` doesn't match `-9999`. A stage such as `NaN`, or an empty one, is still a line that can't be read.
 - A rate in the level band is shown as it would be outside it, so a very slow fall is `level` with a rate of `-0.0000`. `--level-band 0` takes in every rate that prints as zero. With no band, only a rate of exactly 0 is `level`.
 - `--level-band` and `--max-jump` aren't rounded themselves. A difference in stage is worked out in binary and rounded as a rate is, so one that's exactly halfway in the fifth place may go either way.
 - A report on standard error quotes at most the first 1,000 bytes of its line.
