@@ -11,6 +11,7 @@ pub data Station {
   window: Window? = none,
   level_band: F64? = none,
   max_jump: F64? = none,
+  missing: F64? = none,  // The logger's code for a sensor that gave no answer.
 } where if window is some(span) { span <= gap_limit }
 
 // Any rate in the outcome comes from `base` and `reading`.
@@ -33,7 +34,12 @@ pub type Uncorrected =
   | short_span
   | too_fast(rate: F64)
 
-pub type NoFlow = out_of_range | model_failed
+pub type NoFlow = missing | out_of_range | model_failed
+
+// A missing reading has a time, but what's in place of its stage isn't one.
+pub fn Station.is_missing(self, reading: Reading) -> Bool {
+  @missing is some(code) and reading.stage == code
+}
 
 pub fn Station.covers(self, stage: F64) -> Bool { @range.lowest <= stage <= @range.highest }
 
@@ -42,7 +48,8 @@ fn Station.is_jump(self, before: Reading, after: Reading) -> Bool {
   @max_jump is some(limit) and to_four_places((after.stage - before.stage).abs()) > limit
 }
 
-// A stretch is a series of rows in range, with no gap or jump between them.
+// A stretch is a series of rows in range, with no gap or jump between them. It passes over missing
+// rows.
 pub fn Station.is_same_stretch(self, before: Reading, after: Reading) -> Bool {
   claim result == are_joined(self, before, after)
 
@@ -108,7 +115,7 @@ pub spec fn rests_on(outcome: Outcome, steady: Steady) -> Bool {
   }
 }
 
-// `previous` is the reading just before this one, and `base` is the one to take a rate from.
+// `previous` is the last reading that has a stage, and `base` is the one to take a rate from.
 // `steady` is the model's answer for this stage, or none if it gave none.
 pub fn Station.convert(
   self,

@@ -1,5 +1,5 @@
-// The readings that have been written, and the choice of a base among them. A base is the earlier
-// of the two readings that a rate comes from.
+// The readings that have been written with a stage, and the choice of a base among them. A base is
+// the earlier of the two readings that a rate comes from. Missing rows play no part here.
 import ./conversion { Station, are_joined }
 import ./reading { Reading }
 

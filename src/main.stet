@@ -20,12 +20,14 @@ data Options {
   window: Window?,       // how far back to take a rate from, in place of the reading before
   level_band: Band?,     // the fastest rise or fall, in m/h, that counts as level
   max_jump: Jump?,       // the most that the stage may change from one reading to the next
+  missing: Code?,        // what the logger writes for a stage that it doesn't have, such as -9999
 } where (if window is some(span) { span <= gap_limit }), "--window can't be more than --gap-limit"
 
 type GapLimit = Duration where it > 0s, "has to be more than 0"
 type Lead = Duration where it >= 0s, "can't be negative"
 type Band = F64 where it.is_finite() and it >= 0.0, "has to be finite, and 0 or more"
 type Jump = F64 where it.is_finite() and it > 0.0, "has to be finite, and more than 0"
+type Code = F64 where it.is_finite(), "has to be finite"
 
 Options is cli.Cli {
   rating as "RATING",
@@ -34,7 +36,8 @@ Options is cli.Cli {
   max_ahead as "--max-ahead TIME",
   window as "--window TIME",
   level_band as "--level-band RATE",
-  max_jump as "--max-jump METERS"
+  max_jump as "--max-jump METERS",
+  missing as "--missing VALUE"
 }
 
 // The ways that a run can end early. Each holds the message for the user.
@@ -225,6 +228,7 @@ fn run(options: Options, limbs: Limbs) -> Bool {
     window: options.window,
     level_band: options.level_band,
     max_jump: options.max_jump,
+    missing: options.missing,
   }
 
   feed = io.reader_or_stdin(options.feed?.path()) catch e { fail Failure.bad_input("{e}") }

@@ -11,7 +11,8 @@ const max_attempts = 3
 
 pub type Record {
   pub readonly station: Station,
-  pub readonly last: Reading?,
+  pub readonly last_time: Moment?,  // The time of the last row, even a missing one.
+  pub readonly last: Reading?,      // The last row that has a stage.
   pub readonly history: History,
 }
   claim identical(@history.station, @station) and identical(@history.all.last(), @last)
@@ -30,16 +31,16 @@ pub fn Record.start(station: Station) -> Record {
   claim if succeeds { io.write_stdout returned _ }
 
   io.write_stdout(columns.header(station))
-  Record { station, last: none, history: History(station) }
+  Record { station, last_time: none, last: none, history: History(station) }
 }
 
 // The record only moves forward, so one reading with the wrong year would shut out all the rest.
 // `horizon` is the latest time that a reading can plausibly have.
 fn Record.refusal(self, reading: Reading, horizon: Moment) -> Refusal? {
   if reading.time > horizon { return :in_future }
-  last = try @last
-  if reading.time == last.time { return :repeated }
-  if reading.time < last.time { :late } else { none }
+  last_time = try @last_time
+  if reading.time == last_time { return :repeated }
+  if reading.time < last_time { :late } else { none }
 }
 
 // Converts a reading and writes its row, or fails with a Refusal.
@@ -137,6 +138,15 @@ pub fn Record.add(edit self, limbs: Limbs, reading: Reading, horizon: Moment) ->
   }
 
   if @refusal(reading, horizon) is some(refusal) { fail refusal }
+  @last_time = reading.time
+
+  // A missing row only takes up its time. So the next reading is judged against the last one that
+  // has a stage, and follows a gap if that's too far back.
+  if @station.is_missing(reading) {
+    missing = Row { reading, outcome: :no_flow(:missing) }
+    write_row(missing, @station)
+    return missing
+  }
 
   steady = if @station.covers(reading.stage) { ask(limbs, reading.stage) } else { none }
   base = @history.add(reading)
