@@ -651,6 +651,7 @@ type Gauge {
   window: Duration? = none,
   level_band: F64? = none,
   max_jump: F64? = none,
+  missing_depth: F64? = none,
 }
 
 // `after` is the time since the line before, and `padding` is the number of spaces in the line.
@@ -667,6 +668,7 @@ fn Gauge.options(self) -> Text {
   if @window is some(window) { options.add(" --window {window}") }
   if @level_band is some(band) { options.add(" --level-band {band}") }
   if @max_jump is some(jump) { options.add(" --max-jump {jump}") }
+  if @missing_depth is some(depth) { options.add(" --missing {@bed + depth}") }
   options
 }
 
@@ -691,7 +693,15 @@ fn Gauge.expect_record(self, samples: [Sample]) {
     expect run.stderr.lines().size == samples.size - kept.size
     rows = run.stdout.lines()
     expect rows.size == kept.size + 1
-    for i, reading in kept { @expect_row(rows[i + 1], kept[..i], reading) }
+    for i, reading in kept {
+      if reading.1 == @missing_depth {
+        last_column = if @window is none { "" } else { "," }
+        expect rows[i + 1] == "{time.Timestamp.of(reading.0)},,,,,,,no_flow,missing{last_column}"
+      } else {
+        with_stage = kept[..i].filter(earlier => earlier.1 != @missing_depth)
+        @expect_row(rows[i + 1], with_stage, reading)
+      }
+    }
   })
 }
 
@@ -854,6 +864,23 @@ test "a long stretch gives the record that the spec describes" (
   })
 
   Gauge { gap_limit: 10m, window: minutes_back * 1m }.expect_record(samples)
+}
+
+// Every line may be the code, so runs of them often last up to the gap limit and beyond it. The
+// code may be in range or out of it.
+test "any feed with missing rows gives the record that the spec describes" (
+  code: HalfMeters,
+  minutes_back: WindowMinutes?,
+  jump: MaxJump,
+  steps: List<(FewMinutes, Bool, HalfMeters)>,
+) with scenarios {
+  samples = steps.map(((minutes, is_missing, half_meters)) => {
+    Sample { after: minutes * 30s, depth: F64(if is_missing { code } else { half_meters }) / 2.0 }
+  })
+
+  window = minutes_back.map(minutes => minutes * 1m)
+  gauge = Gauge { gap_limit: 10m, window, max_jump: jump.meters, missing_depth: F64(code) / 2.0 }
+  gauge.expect_record(samples)
 }
 
 type Kind = reading | noise | blank | comment | heading

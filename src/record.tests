@@ -65,6 +65,16 @@ test "the model is asked once for each reading that's written and in range" {
   expect Model.steady.calls.map(call => call.args.stage) == [1.0, 3.0, 5.0]
 }
 
+test "a reading that the model failed on has a stage, unlike a missing one" {
+  limbs = Limbs.fit(rating)
+  var record = Record.start(Station { gap_limit: 30m, range: limbs.stage_range(), missing: 4.0 })
+  for _ in 0..3 { fail_next(:hang) }
+  expect record.add(limbs, at(0, 3.0), horizon).outcome == :no_flow(:model_failed)
+  expect record.add(limbs, at(10, 4.0), horizon).outcome == :no_flow(:missing)
+  expect record.add(limbs, at(30, 5.0), horizon).base == at(0, 3.0)
+  expect Model.steady.calls.map(call => call.args.stage) == [3.0, 3.0, 3.0, 5.0]
+}
+
 test "a reading that the model failed on can be a jump and a base" {
   limbs = Limbs.fit(rating)
   station = Station { gap_limit: 30m, range: limbs.stage_range(), window: 20m, max_jump: 1.0 }

@@ -1,5 +1,5 @@
 #!/usr/bin/env python3
-"""Runs the built program, $PROGRAM, with a window on a noisy flood and on a week of readings."""
+"""Runs the built program, $PROGRAM, with a window on noisy floods and on a week of readings."""
 import csv
 import datetime
 import math
@@ -30,12 +30,16 @@ def flood(count):
     return [2.75 - 1.75 * math.cos(2 * math.pi * i / count) for i in range(count)]
 
 
-def the_suggested_settings_calm_a_noisy_flood():
-    """A flood of 48 hours, read every minute with 5 mm of noise, is compared with one that has none."""
+def noisy_flood():
+    """Returns the stages of 48 hours, read every minute with 5 mm of noise, and the flows with none."""
     stages = flood(48 * 60)
     true_flows = [float(row["flow"]) for row in rows(stages, 60, [])]
     noise = random.Random(1)
-    noisy = [stage + noise.gauss(0, 0.005) for stage in stages]
+    return [stage + noise.gauss(0, 0.005) for stage in stages], true_flows
+
+
+def the_suggested_settings_calm_a_noisy_flood():
+    noisy, true_flows = noisy_flood()
 
     def error_and_limb_changes(options):
         record = list(rows(noisy, 60, options))
@@ -49,6 +53,26 @@ def the_suggested_settings_calm_a_noisy_flood():
     assert error < 0.015 and changes < 20, (error, changes)
 
 
+def codes_do_not_cost_a_flood_its_corrections():
+    """One line in twenty is a missing-value code."""
+    noisy, true_flows = noisy_flood()
+    chance = random.Random(2)
+    coded = [-9999 if chance.random() < 0.05 else stage for stage in noisy]
+
+    def error_and_uncorrected_share(options):
+        record = list(rows(coded, 60, options))
+        assert [row["flow"] == "" for row in record] == [stage == -9999 for stage in coded]
+        given = [(row, flow) for row, flow in zip(record, true_flows) if row["flow"]]
+        squares = [(float(row["flow"]) / flow - 1) ** 2 for row, flow in given]
+        uncorrected = sum(row["status"] == "uncorrected" for row, _ in given)
+        return math.sqrt(sum(squares) / len(given)), uncorrected / len(given)
+
+    error, share = error_and_uncorrected_share(SUGGESTED)
+    assert error > 0.019 and share > 0.3, (error, share)
+    error, share = error_and_uncorrected_share(SUGGESTED + ["--missing", "-9999"])
+    assert error < 0.015 and share < 0.005, (error, share)
+
+
 def a_week_of_seconds_takes_each_rate_from_an_hour_before():
     count = 7 * 24 * 3600
     for second, row in enumerate(rows(flood(count), 1, ["--window", "1h"])):
@@ -58,4 +82,5 @@ def a_week_of_seconds_takes_each_rate_from_an_hour_before():
 
 
 the_suggested_settings_calm_a_noisy_flood()
+codes_do_not_cost_a_flood_its_corrections()
 a_week_of_seconds_takes_each_rate_from_an_hour_before()
