@@ -38,8 +38,12 @@ pub type NoFlow = missing | out_of_range | model_failed
 
 // A missing reading has a time, but what's in place of its stage isn't one.
 pub fn Station.is_missing(self, reading: Reading) -> Bool {
+  claim result == is_code(self, reading.stage)
+
   @missing is some(code) and reading.stage == code
 }
+
+pub spec fn is_code(station: Station, number: F64) -> Bool { station.missing == some(number) }
 
 pub fn Station.covers(self, stage: F64) -> Bool { @range.lowest <= stage <= @range.highest }
 
@@ -200,7 +204,7 @@ pub fn Station.convert(
     }
   }
 
-  // A missing flow is only blamed on the range if the stage is outside it.
+  // A lack of flow is only blamed on the range if the stage is outside it.
   claim (result is :no_flow(:out_of_range))
     == not (@range.lowest <= reading.stage <= @range.highest)
 

@@ -6,7 +6,7 @@ import io
 import reopen
 import system
 import tasks
-import ./conversion { Station, Window }
+import ./conversion { Station, Window, is_code }
 import ./model { Limbs, Model }
 import ./reading { Line, Reading }
 import ./record { Record }
@@ -52,6 +52,7 @@ claim before convert_feed(station, _, feed, max_ahead) {
     and station.window == options.window
     and identical(station.level_band, options.level_band)
     and identical(station.max_jump, options.max_jump)
+    and identical(station.missing, options.missing)
     and max_ahead == options.max_ahead
     and last Model.stage_range returned range
     and identical(station.range, range)
@@ -122,12 +123,23 @@ spec fn is_up_to_date(max_ahead: Lead) -> Bool {
   }
 }
 
-spec fn is_all_that_was_written(readings: [Reading]) -> Bool {
+spec fn is_every_stage_written(station: Station, readings: [Reading]) -> Bool {
   (every record.write_row(row, _) returned _ {
-    any kept in readings { identical(kept, row.reading) }
+    is_code(station, row.reading.stage) or any kept in readings { identical(kept, row.reading) }
   })
     and every kept in readings {
       any record.write_row(row, _) returned _ { identical(kept, row.reading) }
+    }
+}
+
+// `latest` is from the last row that has a stage, or is none if there's no such row.
+spec fn is_last_stage_written(station: Station, latest: Reading?) -> Bool {
+  (every record.write_row(row, _) returned _ {
+    is_code(station, row.reading.stage) or (latest is some(kept) and row.reading.time <= kept.time)
+  })
+    and if latest is some(kept) {
+      not is_code(station, kept.stage)
+        and any record.write_row(row, _) returned _ { identical(kept, row.reading) }
     }
 }
 
@@ -154,18 +166,35 @@ fn convert_feed(station: Station, limbs: Limbs, take feed: io.Reader, max_ahead:
   // from the future, has its own row before the next line is read.
   claim before next_line { is_up_to_date(max_ahead) }
 
-  // Each reading is judged by this station's limits, against the row that was written before it.
-  // So all that `Record.add` claims is true of the record.
+  // Each reading is judged by this station's limits, against the time of the last row and the last
+  // stage that was written. So all that `Record.add` claims is true of the record.
   claim before Record.add(log) {
-    identical(log.station, station) and match log.last {
-      some(previous) =>
-        last record.write_row(row, _) returned _ and identical(row.reading, previous)
+    identical(log.station, station) and match log.last_time {
+      some(time) => last record.write_row(row, _) returned _ and row.reading.time == time
       none => record.write_row never called
     }
   }
 
-  // Bases are chosen from all the rows that have been written, and from nothing else.
-  claim before Record.add(log) { is_all_that_was_written(log.history.all) }
+  claim before Record.add(log) { is_last_stage_written(station, log.last) }
+
+  // Bases are chosen from all the rows that have been written with a stage, and from nothing else.
+  claim before Record.add(log) { is_every_stage_written(station, log.history.all) }
+
+  // A missing-value code never gets a flow.
+  claim before record.write_row(row, _) {
+    if is_code(station, row.reading.stage) { conversion.flow_of(row.outcome) is none }
+  }
+
+  // No rate is worked out from a code, and no run of codes carries a rate past the gap limit.
+  claim before record.write_row(row, _) {
+    if conversion.rate_of(row.outcome) is some(rate) {
+      row.base is some(base)
+        and identical(rate, conversion.meters_an_hour(base, row.reading))
+        and not is_code(station, base.stage)
+        and not is_code(station, row.reading.stage)
+        and row.reading.time - base.time <= station.gap_limit
+    }
+  }
 
   // A rate of rise never spans a gap between two rows.
   claim before record.write_row(row, _) {
@@ -197,15 +226,16 @@ fn convert_feed(station: Station, limbs: Limbs, take feed: io.Reader, max_ahead:
   var log = Record.start(station), line_number = 0, is_complete = true
   while next_line(edit feed) is some(line) {
     invariant every record.write_row(row, _) returned _ {
-      log.last is some(last) and row.reading.time <= last.time
+      log.last_time is some(time) and row.reading.time <= time
     }
 
-    invariant if log.last is some(latest) {
-      last record.write_row(row, _) returned _ and identical(row.reading, latest)
+    invariant if log.last_time is some(time) {
+      last record.write_row(row, _) returned _ and row.reading.time == time
     }
 
-    invariant if log.last is none { record.write_row never called }
-    invariant is_all_that_was_written(log.history.all)
+    invariant if log.last_time is none { record.write_row never called }
+    invariant is_last_stage_written(station, log.last)
+    invariant is_every_stage_written(station, log.history.all)
 
     // Each line is dealt with before the next is read.
     invariant is_up_to_date(max_ahead)

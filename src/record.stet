@@ -2,7 +2,7 @@
 import io
 import tasks
 import ./columns
-import ./conversion { Row, Station }
+import ./conversion { Row, Station, is_code }
 import ./history { History }
 import ./model { Limbs, Model, Steady }
 import ./reading { Reading }
@@ -16,6 +16,10 @@ pub type Record {
   pub readonly history: History,
 }
   claim identical(@history.station, @station) and identical(@history.all.last(), @last)
+  claim if @last is some(last) { @last_time is some(time) and last.time <= time }
+
+  // A missing-value code is never kept, so it can't be a base or one side of a jump.
+  claim every i in 0..@history.all.size { not is_code(@station, @history.all[i].stage) }
 
 pub table Refusal | message: Str {
   repeated        | "a reading with this time has been written"
@@ -49,20 +53,34 @@ pub fn Record.add(edit self, limbs: Limbs, reading: Reading, horizon: Moment) ->
   spec station = old @station
   spec earlier = old @history.all
   spec is_next =
-    reading.time <= horizon and (if previous is some(last) { last.time < reading.time })
+    reading.time <= horizon and (if old @last_time is some(time) { time < reading.time })
+  spec has_stage = not is_code(station, reading.stage)
 
   // The next reading is written once, whatever the model does, and any other changes nothing.
   claim if is_next {
-    write_row.calls.size == 1 and not (fails Refusal(_)) and identical(@last, some(reading))
+    write_row.calls.size == 1 and not (fails Refusal(_)) and @last_time == some(reading.time)
   } else {
     write_row never called and (fails Refusal(_)) and identical(self, old self)
   }
 
   claim before write_row(row, _) { identical(row.reading, reading) }
 
+  // A row is missing exactly when its line has the code. It doesn't wait for the model, and nothing
+  // but its time can affect a later row.
+  claim before write_row(row, _) { (row.outcome is :no_flow(:missing)) == not has_stage }
+  claim before write_row(row, _) { has_stage or row.base is none }
+  claim if not has_stage {
+    ask_once never called and identical(@last, previous) and identical(@history, old @history)
+  }
+
   // The base is chosen from the earlier readings alone, whatever the model does.
-  claim before write_row(row, _) { history.is_base(station, earlier, row.base, reading) }
-  claim if is_next { identical(@history.all, earlier + [reading]) }
+  claim before write_row(row, _) {
+    if has_stage { history.is_base(station, earlier, row.base, reading) }
+  }
+
+  claim if is_next and has_stage {
+    identical(@last, some(reading)) and identical(@history.all, earlier + [reading])
+  }
 
   // A rate comes from this reading and its base, which are at most the gap limit apart, and at
   // least half of any window.
@@ -85,9 +103,9 @@ pub fn Record.add(edit self, limbs: Limbs, reading: Reading, horizon: Moment) ->
     }
   }
 
-  // With no window, the base is the row before, if that's in the same stretch.
+  // With no window, the base is the last row that has a stage, if that's in the same stretch.
   claim before write_row(row, _) {
-    if station.window is none {
+    if has_stage and station.window is none {
       if previous is some(last) and conversion.are_joined(station, last, reading) {
         identical(row.base, previous)
       } else {
@@ -96,7 +114,7 @@ pub fn Record.add(edit self, limbs: Limbs, reading: Reading, horizon: Moment) ->
     }
   }
 
-  // The row that's written keeps the rules, judged against the row before it.
+  // The row that's written keeps the rules, judged against the last row that has a stage.
   claim before write_row(row, _) {
     if conversion.flow_of(row.outcome) is some(flow) {
       flow >= 0.0 and station.range.lowest <= reading.stage <= station.range.highest
@@ -109,7 +127,7 @@ pub fn Record.add(edit self, limbs: Limbs, reading: Reading, horizon: Moment) ->
     }
   }
 
-  // A flow is worked out from the row before, the base and the model's answer for this row's own
+  // A flow is worked out from the last stage, the base and the model's answer for this row's own
   // stage. So all that `convert` claims is true of the row that's written.
   claim before write_row(row, _) {
     if conversion.flow_of(row.outcome) is not none {
@@ -123,7 +141,7 @@ pub fn Record.add(edit self, limbs: Limbs, reading: Reading, horizon: Moment) ->
 
   // A stage in range only goes without a flow once three attempts to ask the model have failed.
   claim before write_row(row, _) {
-    if row.outcome is :no_flow(why) {
+    if has_stage and row.outcome is :no_flow(why) {
       if station.range.lowest <= reading.stage <= station.range.highest {
         why is :model_failed and has_given_up(reading.stage)
       } else {
