@@ -34,18 +34,19 @@ The check is a pure ratio, so it's strict near zero flow: 0.05 on the rising lim
 The model (looprating/) fits a smooth curve through each limb's points. At a stage, it finds the steady flow and the k for which the Jones formula, flow = steady flow × √(1 + k × rate), gives both limbs.
 
 ## Output
-Each row is written as soon as its reading arrives. `correction` is the factor that the steady flow was multiplied by. `rate` comes from this reading and its *base*, which is the row before unless there's a `--window`, and `limb` is `rising`, `falling` or `level`. A field that isn't known is empty.
+Each row is written as soon as its reading arrives. `correction` is the factor that the steady flow was multiplied by. `rate` comes from this reading and its *base*, which is the reading before unless there's a `--window`, and `limb` is `rising`, `falling` or `level`. A field that isn't known is empty. *The reading before* is always the last row that has a stage, so it's never a `missing` one.
 
 | status | reason | |
 |-|-|-|
 | `corrected` | | |
-| `uncorrected` | `first_reading` | There's no earlier reading. |
+| `uncorrected` | `first_reading` | There's no earlier row that has a stage. |
 | | `after_gap` | The reading before is further back than the gap limit. |
 | | `after_out_of_range` | The reading before was out of range, and may be a sensor's error code. |
 | | `jump` | The stage changed by more than `--max-jump` since the reading before. |
 | | `short_span` | No earlier reading can be the base for this `--window`. |
 | | `too_fast` | At this rate the factor would be below 0.5 or above 2, or the formula has no answer. |
-| `no_flow` | `out_of_range` | The stage is outside the rating's range. |
+| `no_flow` | `missing` | The line has the `--missing` code in place of a stage. |
+| | `out_of_range` | The stage is outside the rating's range. |
 | | `model_failed` | The model failed three times on this reading. |
 
 If several reasons apply, a `no_flow` one comes first, and then the first in the table.
@@ -63,17 +64,36 @@ A few millimeters of noise between close readings look like a fast rise or fall.
 
 On a simulated 48-hour flood, that takes the error in the flow from 9% rms to 1%, and the swings between `rising` and `falling` from over a thousand to a handful. Keep `--max-jump` above the most that your river can really move between two readings.
 
-A *stretch* is a series of consecutive rows in range, with no gap or jump between them. It includes `too_fast` and `model_failed` rows, and a line that's left out plays no part. No rate reaches outside its stretch.
+A *stretch* is a series of consecutive rows in range, with no gap or jump between them. It includes `too_fast` and `model_failed` rows, and neither a `missing` row nor a line that's left out plays any part. No rate reaches outside its stretch.
 
 - **`--window TIME`** takes each rate from about that far back. It's more than 0, and at most the gap limit. Of the stretch's earlier rows that are from half the window to the gap limit back, ends included, the base is the one that's nearest to a window back, or the older on a tie. If there's none, the row is `short_span`. The header and every row gain a last column, `rate_from`, which is the base's time, or empty if the row has no rate.
 - **`--level-band RATE`** is in m/h, and 0 or more. If the rate as it's printed is from −RATE to RATE, ends included, the row is `level` and `corrected`, with the steady flow, a correction of `1.0000` and its rate. It's never `too_fast`. Outside the band, the whole rate is used.
-- **`--max-jump METERS`** is more than 0. A reading is a `jump` if it and the row before are in range and within the gap limit, and their stages differ by more than that, once the difference is rounded to four places. It begins a new stretch, so a spike and its return are both jumps, and a lasting step is one.
+- **`--max-jump METERS`** is more than 0. A reading is a `jump` if it and the reading before are in range and within the gap limit, and their stages differ by more than that, once the difference is rounded to four places. It begins a new stretch, so a spike and its return are both jumps, and a lasting step is one.
 
 `jump` and `short_span` rows have the steady flow, and no limb, correction or rate. They aren't reported on standard error, and don't change the exit code.
 
 **A window makes the rate lag,** by about half the window, so the limb turns that much after the crest. Use it with `--max-jump`, or a spike is spread over the window and can pass as a sound correction.
 
 **A spike's steady flow is still written.** It's the flow for a stage that the river never had, so check the `jump` rows before you use their flows.
+
+## A logger's missing-value code
+Loggers write a code such as -9999 when the sensor gives no answer. Taken as a stage, that's out of range, so it ends the stretch and costs the readings after it their correction. Name the code with **`--missing VALUE`**, which is a finite number:
+
+    out/loopflow --gap-limit 30m --missing -9999 example/rating.csv
+
+    time,stage,flow,limb,correction,steady_flow,rate,status,reason
+    2027-01-05T06:00:00Z,3,64.722,,,64.722,,uncorrected,first_reading
+    2027-01-05T06:05:00Z,,,,,,,no_flow,missing
+    2027-01-05T06:10:00Z,3.06,71.564,rising,1.0693,66.927,0.3600,corrected,
+
+- A line whose stage equals VALUE as a number is *missing*, so `-9999.0` matches `-9999`. The code isn't a stage, even if it would be in range, so choose one that the river can't reach. Any other stage out of range still ends the stretch.
+- Its row has its time, `no_flow` and `missing`, and every other field is empty. It isn't reported on standard error, and doesn't change the exit code.
+- Its time counts like any row's. The line is left out for the usual reasons, and the next row has to be later.
+- Missing rows don't end a stretch. The next reading is compared with the last row that has a stage, for its rate and for `--max-jump`, and a window chooses among the rows that have one.
+
+**Missing rows don't fill a gap.** If the last row that has a stage is further back than the gap limit, the reading is `after_gap`, just as if the logger had written nothing in between.
+
+On the simulated flood above, with a code on one line in twenty, `--missing` takes the flows that are uncorrected from 33% to 0.3%, and the error from 2% rms to 1%.
 
 ## If the model freezes
 A frozen model hasn't crashed, so it isn't restarted. Each reading in range then waits about 6 seconds and is written as `no_flow` and `model_failed`, and standard error says that the model failed. Kill the model's process, and the flows come back, though the rows already written stay as they are:
@@ -87,8 +107,9 @@ The model is the process whose command is in loopflow.foreign/. Leave both `loop
 These are proved of a whole run, whatever the feed holds and whatever the model answers. They're about the rows before they're turned into text.
 - A line that has a time, a comma and a number is a reading if it was found to have an ending, and no row comes from any other line. Finding the ending is only tested.
 - Each reading that's later than the last row, and no more than `--max-ahead` ahead of the clock, is written exactly once, before the next line is read, even if the model fails. There are no other rows, and each is later than all the rows before it.
+- A row is `missing` exactly when its line has the `--missing` code. It gets no flow and doesn't wait for the model, and no rate is worked out from the code. Later rows' gaps, jumps and bases go by the rows that have a stage, and only by those.
 - A rate of rise comes from the row's reading and its base alone. They're at most `--gap-limit` apart, and at least half of any `--window`, with no gap, stage out of range or jump between them.
-- A row has a base exactly when the rule for `--window` gives one, and it's that one, whatever the model did. With no window, it's the row before, if that's in the same stretch. Only a window's worth of readings, and one or two more, are kept to choose from.
+- A row has a base exactly when the rule for `--window` gives one, and it's that one, whatever the model did. With no window, it's the reading before, if that's in the same stretch. Only a window's worth of readings, and one or two more, are kept to choose from.
 - A reading after a gap, a jump, and any other reading with no base get the steady flow, marked uncorrected, unless they get no flow. The reason that's given for an uncorrected row is true.
 - Each flow comes from the model's answer for that row's own stage. If the rate is in the level band, it's the steady flow. Otherwise it's corrected by the Jones formula whenever the row has a base, and the formula gives a finite flow with a factor from 0.5 to 2.
 - A flow is finite and not negative, and is only given for a stage in the range that the model reported. A stage in that range only goes without one after three attempts to ask the model for it have failed.
@@ -104,4 +125,4 @@ These are proved of a whole run, whatever the feed holds and whatever the model 
 
 **Checked at run time:** each steady flow and k from the model is finite and not negative. An answer that isn't counts as a failure of the model.
 
-**Only tested:** the Go model and its range, refusing a rating file, reading the options, opening the files, splitting the feed into lines and finding their endings, the text of the rows (including `rate_from`, and the `level` and `1.0000` of a row in the band), the reports on standard error, the choice between exit codes 2 and 3, and rebuilding the model. Whole runs are compared with a plain version of the spec, with short and long gap limits, drawn mixes of the options for noise, stages below the datum and long lines. test/window.py runs a noisy flood, and a week of one-second readings with a one-hour window. test/crash.py kills the model hundreds of times in 200,000 readings, and expects the same record as without. It also stalls the model, and expects that to cost only the flow that was waiting, and not to delay the exit or change its code. Killing a stalled model has to bring the flows back.
+**Only tested:** the Go model and its range, refusing a rating file, reading the options, opening the files, splitting the feed into lines and finding their endings, the text of the rows (including `rate_from`, the empty fields of a `missing` row, and the `level` and `1.0000` of a row in the band), the reports on standard error, the choice between exit codes 2 and 3, and rebuilding the model. Whole runs are compared with a plain version of the spec, with short and long gap limits, drawn mixes of the options for noise, missing-value codes in range and out of it, stages below the datum and long lines. test/window.py runs a noisy flood with and without codes, and a week of one-second readings with a one-hour window. test/crash.py kills the model hundreds of times in 200,000 readings, and expects the same record as without. It also stalls the model, and expects that to cost only the flow that was waiting, and not to delay the exit or change its code. Killing a stalled model has to bring the flows back.
