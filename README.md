@@ -104,25 +104,37 @@ A frozen model hasn't crashed, so it isn't restarted. Each reading in range then
 The model is the process whose command is in loopflow.foreign/. Leave both `loopflow` processes alone. The second one starts the model, and without it the command exits with 101.
 
 ## What's proved
-These are proved of a whole run, whatever the feed holds and whatever the model answers. They're about the rows before they're turned into text.
-- A line that has a time, a comma and a number is a reading if it was found to have an ending, and no row comes from any other line. Finding the ending is only tested.
-- Each reading that's later than the last row, and no more than `--max-ahead` ahead of the clock, is written exactly once, before the next line is read, even if the model fails. There are no other rows, and each is later than all the rows before it.
-- A row is `missing` exactly when its line has the `--missing` code. It gets no flow and doesn't wait for the model, and no rate is worked out from the code. Later rows' gaps, jumps and bases go by the rows that have a stage, and only by those.
-- A rate of rise comes from the row's reading and its base alone. They're at most `--gap-limit` apart, and at least half of any `--window`, with no gap, stage out of range or jump between them.
-- A row has a base exactly when the rule for `--window` gives one, and it's that one, whatever the model did. With no window, it's the reading before, if that's in the same stretch. Only a window's worth of readings, and one or two more, are kept to choose from.
-- A reading after a gap, a jump, and any other reading with no base get the steady flow, marked uncorrected, unless they get no flow. The reason that's given for an uncorrected row is true.
-- Each flow comes from the model's answer for that row's own stage. If the rate is in the level band, it's the steady flow. Otherwise it's corrected by the Jones formula whenever the row has a base, and the formula gives a finite flow with a factor from 0.5 to 2.
-- A flow is finite and not negative, and is only given for a stage in the range that the model reported. A stage in that range only goes without one after three attempts to ask the model for it have failed.
-- A flow is never more than twice the steady flow, nor less than half of it. A river that has risen since the base is never given less than the steady flow, nor one that has fallen more.
-- Except after `--help`, the exit code is only 0 or 1 if the feed was read to its end. It's then 1 exactly when a line was left out or a flow was lost to the model.
-- No line can crash the code that parses it, converts it or formats its row.
+These rules are proved of every run, whatever the feed holds and whatever the model answers. **That a run survives a crash of the model is only tested.**
 
-**Where the proofs stop:**
-- They start from the parsed options, the contents of each line and whether it was ended, and the model's answers, and take Stet's reading of a time or a number as right.
-- They take the rounding to four places as right, for the level band and for jumps. That's only tested.
-- An attempt that crashes counts as a failed one, whether or not it reached the model. So they don't say that a sound model's attempts succeed.
-- They end where a row's text is handed to standard output, and don't say what that text is.
+**Readings and rows**
+- Each line that has a time, a comma, a number and an ending is a reading. No row comes from any other line.
+- Each reading gets exactly one row, before the next line is read, even if the model gives no answer. The exceptions get none: a reading that isn't later than the last row, or is more than `--max-ahead` ahead of the clock.
+- Each row is later than all the rows before it.
+- A row is `missing` exactly when its line has the `--missing` code. It gets no flow and doesn't wait for the model. It plays no part in any rate, gap or jump.
+
+**Rates**
+- A rate of rise comes from the row's reading and its base alone. They're at most `--gap-limit` apart, and at least half of any `--window`, with no gap, stage out of range or jump between them.
+- The base is the one that the rule for `--window` gives, whatever the model did. With no window, it's the reading before, if that's in the same stretch.
+- Only a window's worth of readings, and one or two more, are kept to choose a base from.
+
+**Flows**
+- A flow is finite and not negative, and is only given for a stage in the range that the model reported. A stage in that range only goes without one after three failed attempts to ask the model.
+- The steady flow is the model's answer for the row's own stage.
+- If a row has no base, as after a gap or a jump, its flow is the steady flow, marked uncorrected. The reason that's given for any uncorrected row is true.
+- If a row's rate is in the level band, its flow is the steady flow. Any other rate corrects the flow by the Jones formula, as long as that gives a finite flow and a factor from 0.5 to 2.
+- A flow is never more than twice the steady flow, nor less than half of it.
+- A river that has risen since the base is never given less than the steady flow, nor one that has fallen more.
+
+**The run**
+- Except after `--help`, the exit code is only 0 or 1 if the feed was read to its end. It's then 1 exactly when a line was left out or a flow was lost to the model.
+- No line can crash the code that parses it, chooses its base, works out its flow or formats its row. That doesn't cover reading the line, asking the model or reporting a problem.
 
 **Checked at run time:** each steady flow and k from the model is finite and not negative. An answer that isn't counts as a failure of the model.
 
-**Only tested:** the Go model and its range, refusing a rating file, reading the options, opening the files, splitting the feed into lines and finding their endings, the text of the rows (including `rate_from`, the empty fields of a `missing` row, and the `level` and `1.0000` of a row in the band), the reports on standard error, the choice between exit codes 2 and 3, and rebuilding the model. Whole runs are compared with a plain version of the spec, with short and long gap limits, drawn mixes of the options for noise, missing-value codes in range and out of it, stages below the datum and long lines. test/window.py runs a noisy flood with and without codes, and a week of one-second readings with a one-hour window. test/crash.py kills the model hundreds of times in 200,000 readings, and expects the same record as without. It also stalls the model, and expects that to cost only the flow that was waiting, and not to delay the exit or change its code. Killing a stalled model has to bring the flows back.
+**Only tested:**
+- **The model:** that its flows and its range are right for the rating file, that it refuses a bad file, and that it answers at all. So is catching its crash and rebuilding it.
+- **The input:** reading the options, opening the files, splitting the feed into lines, and telling whether a line has an ending. Stet's reading of a time or a number is taken as right.
+- **The rounding** to four places, for the level band and for jumps.
+- **The output:** the rules above are about a row's values, before they're turned into text. The text is only tested, and that includes the `limb` and `rate_from` columns, the empty fields, and the `1.0000` of a row in the level band. So are the reports on standard error, and the choice between exit codes 2 and 3.
+
+The tests compare whole runs with a plain version of the spec. They use short and long gap limits, random mixes of the options for noise, missing-value codes in range and out of it, stages below the datum and long lines. test/window.py runs a noisy flood with and without codes, and a week of one-second readings with a one-hour window. test/crash.py kills the model hundreds of times in 200,000 readings, and expects the same record as without. It also freezes the model, and expects that to cost only the flow that was waiting, and not to delay the exit or change its code. Killing a frozen model has to bring the flows back.
