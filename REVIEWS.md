@@ -30,3 +30,29 @@ These could hurt a user, worst first. None is counted as a bug, since each is a 
 7. **`--max-jump` doesn't allow for missing rows,** as the ticket asks. With README.md's settings, a true rise of 0.48 m/h with 15 minutes of codes is a `jump`, and the readings after it are `short_span`. Those flows are marked uncorrected, and are about 8% low.
 
 NOTES.md's open question, on a long run of missing rows, still stands. The program does what it says there.
+
+## 2027-01-07, second review, at 2f57c4c
+**No bug found.** This one looked where the review above didn't.
+
+### What was tried
+All on the built program.
+- **The fit.** In 300 drawn ratings, all 2,696 gaugings came back at their own stage and rate, in any order of lines. 600 ratings from a known curve had one rate to a limb, or mixed rates (see 3 below).
+- **Faults during a rebuild.** The model was killed 579 times in 200 readings, mostly while it was being rebuilt, and only two readings, with four kills each, lost their flow. It was also frozen and slowed during a rebuild, and kept from starting by limits on files and memory. The flows came back each time.
+- **Long waits.** A feed was silent for 8 minutes. A model was frozen for 80 readings and then resumed, and no late answer went to the wrong row.
+- **How the feed arrives.** A byte at a time, by non-blocking pipes, a socket that's reset, a terminal that hangs up, and `tail -F` with rotation and truncation. Also UTF-16, a torn line past 4 GiB, and 2.4 million refused lines, with flat memory.
+- **Starting and stopping.** Closed standard streams, an empty environment, a deleted working folder, one CPU, and some 70 spellings of times, stages and durations. Five signals to the command and to its group left whole rows, and no stray model.
+
+One thing wasn't explained. In two background runs, a frozen model answered again after about a minute, with the right flows. That didn't happen in the foreground, in 24 readings or in 80, so it was probably resumed from outside the program.
+
+### For the owner to decide
+These could hurt a user, worst first. None is counted as a bug, since each is a stated gap, comes from faulty input, or could fairly be wanted. The rating is example/rating.csv, the gap limit is 30m, and readings are 15 minutes apart, unless it says otherwise.
+
+1. **A torn line that the logger ends later is taken as a reading.** Say that the stages are 3.8, 3.85 and 3.9, and the logger stops at `2027-01-05T06:15:00Z,3.` and writes an LF when it restarts. That row gets 64.722, `too_fast`, for a true 102.893. The next, whose own line is sound, gets 158.240, `corrected`, for a true 105.158. There's no message, and the exit code is 0. Should README.md say that the rule on endings only protects the last line?
+2. **A mistyped rate in the rating is only checked for its sign.** With `rising,3,70.9,0.5` typed as `…,0.05`, stages of 2.88 and 3 give 82.633 in place of 70.663. With `falling,3,61.4,-0.25` typed as `…,-2.5`, stages of 3.06 and 3 give 68.679 in place of 61.536. Both are `corrected`, with exit code 0. Should README.md name rates among the slips that pass?
+3. **Exact gaugings that were taken at mixed rates give errors that more points don't cure.** The ratings came from steady flow = 10 × stage^1.7 and k = 0.4. With one rate to a limb, the worst error in a flow was 2.5% from 6 points a limb, and 0.2% from 12. With each point's rate drawn from 0.03 to 0.5 m/h, and the limbs gauged at different stages, it was 16% from 6 points, 10% from 12 and 9% from 30. A typical rating's worst was about 3%. Should README.md say that a limb's points should come from one flood, or have rates that change smoothly?
+4. **A rate far beyond any in the rating is used like any other.** Stages of 4.5 and 5 give 207.143, `corrected`, at 2 m/h. The rating's fastest rate is 0.5, and its largest flow is 157.3. Should such a row be marked?
+5. **A window overstates the flow just after a sharp crest** (README.md names the lag, but not its cost). With README.md's settings, readings a minute apart, and 0.48 m/h up to 4 m and down again, the row a minute after the crest is 113.635, `rising`. With no window it's 94.631, so that's 20% high. The limb is `rising` for six minutes of the fall.
+6. **Two things stop a live record with no warning.** A feed with CR alone for endings, which isn't allowed, gives no row and no message until it ends, and is all held in memory: 108 MB of it took 110 MB. And if standard error is a pipe that nobody reads, the rows stop after about 1,080 reports.
+7. **A crash of the model during the first fit isn't retried.** The command exits with 101 or 2 before any row, so a station that starts it unattended has to start it again.
+8. **A second `--missing` replaces the first, with no message.** With `--missing -9999 --missing -999`, a stage of -9999 is `out_of_range`, and the next reading loses its correction. Should a repeated option be refused?
+9. **Under `tail -F`, a byte-order mark at the start of each rotated file costs that file's first line.** It's reported, and the exit code is 1.
