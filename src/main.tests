@@ -634,6 +634,25 @@ test "a bad missing-value code is refused by name" with scenarios {
   expect_refused("--missing", each("NaN", "inf", "-inf", "1e999", "1m", "none", "-9999,-6999"))
 }
 
+test "an option that's given twice is refused by name" with scenarios {
+  (option, arguments) = each(
+    ("--missing", "--missing -9999 --missing -999 {usual}"),
+    ("--missing", "--missing 3 {usual} --missing 3"),
+    ("--gap-limit", "--gap-limit 30m --gap-limit=30m rating"),
+    ("--max-ahead", "--max-ahead 1h {usual} --max-ahead 1h"),
+    ("--window", "--window=10m --window 5m {usual}"),
+    ("--level-band", "--level-band 0 --level-band 0.05 {usual}"),
+    ("--max-jump", "--max-jump 0.1 --window 5m --max-jump 0.1 {usual}"),
+  )
+
+  feed = dated(["06:00:00Z,3", "06:05:00Z,-9999", "06:10:00Z,3.06"])
+  with_tool(() => {
+    run = run_command(arguments, input: feed)
+    expect run.exit_code == 2 and run.stdout == ""
+    expect run.stderr.contains("{option} was given twice")
+  })
+}
+
 test "it stops when the record can't be written" with scenarios {
   with_tool(() => {
     process = start_command(usual)
