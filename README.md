@@ -55,7 +55,7 @@ A correction is only applied if its factor, before rounding, is from 0.5 to 2, e
 
 A line is left out, and reported on standard error, if it has no line ending, can't be read, isn't later than the last row, or is more than `--max-ahead` (1h by default) ahead of the machine's clock. Raise `--max-ahead` if the machine's clock is behind the logger's, or every reading may be left out.
 
-The exit code is 0 if all went well, 1 if a line was left out or a flow was lost to the model, 2 if an option is wrong or an input can't be used, and 3 if the record can't be written. 101 means that the command itself crashed.
+The exit code is 0 if all went well, 1 if a line was left out or a flow was lost to the model, 2 if an option is wrong or is given twice, or an input can't be used, and 3 if the record can't be written. 101 means that the command itself crashed.
 
 ## A noisy sensor
 A few millimeters of noise between close readings look like a fast rise or fall. Three options deal with that, alone or together. For readings a minute apart, with about 5 mm of noise, start with:
@@ -87,6 +87,7 @@ Loggers write a code such as -9999 when the sensor gives no answer. Taken as a s
     2027-01-05T06:10:00Z,3.06,71.564,rising,1.0693,66.927,0.3600,corrected,
 
 - A line whose stage equals VALUE as a number is *missing*, so `-9999.0` matches `-9999`. The code isn't a stage, even if it would be in range, so choose one that the river can't reach. Any other stage out of range still ends the stretch.
+- There can be only one code. A second `--missing` is refused, even with the same value.
 - Its row has its time, `no_flow` and `missing`, and every other field is empty. It isn't reported on standard error, and doesn't change the exit code.
 - Its time counts like any row's. The line is left out for the usual reasons, and the next row has to be later.
 - Missing rows don't end a stretch. The next reading is compared with the last row that has a stage, for its rate and for `--max-jump`, and a window chooses among the rows that have one.

@@ -285,7 +285,7 @@ fn main() -> u8 {
     }
   }
 
-  options = cli.read<Options>("loopflow") catch e { return cli.report(e) }
+  options = cli.read<Options>("loopflow", reject_repeats: true) catch e { return cli.report(e) }
   limbs = fit(options.rating) catch failure { return failure.report() }
   exit_code: u8 = (if run(options, limbs) { 0 } else { 1 }) catch failure { failure.report() }
 
