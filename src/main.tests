@@ -211,6 +211,23 @@ test "a CR alone doesn't end a file's last line" with scenarios {
   })
 }
 
+test "each file of a rotated feed may begin with a byte-order mark" with scenarios {
+  feed = "\u{feff}time,stage\r\n2020-01-05T06:00:00Z,3\r\n"
+    + "\u{feff}time,stage\r\n2020-01-05T06:15:00Z,3.1\r\n"
+    + "\u{feff}2020-01-05T06:30:00Z,3.2\n"
+    + "\u{feff}# rotated\n2020-01-05T06:45:00Z,3.3\n"
+  rows = """
+    2020-01-05T06:00:00Z,3,64.722,,,64.722,,uncorrected,first_reading
+    2020-01-05T06:15:00Z,3.1,73.657,rising,1.0766,68.418,0.4000,corrected,
+    2020-01-05T06:30:00Z,3.2,77.738,rising,1.0765,72.216,0.4000,corrected,
+    2020-01-05T06:45:00Z,3.3,81.938,rising,1.0766,76.109,0.4000,corrected,
+
+    """
+  with_tool(() => {
+    expect run_with_rating(example, feed) == CommandResult { stdout: header + rows }
+  })
+}
+
 test "a line that's still arriving is waited for" with scenarios {
   with_tool(() => {
     process = start_command(usual)
