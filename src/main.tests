@@ -969,3 +969,106 @@ test "wherever a feed stops, its rows are those of the lines that were ended" (
     expect after.stderr.lines().size == before.stderr.lines().size + 1
   })
 }
+
+table Space | text: Str {
+  no_space  | ""
+  spaces    | " \t"
+  cr        | "\r"
+}
+
+type Marks = Int where 0 <= it <= 2
+
+// The parts of a feed line, in their order.
+type Draft { marks: Marks, lead: Space, kind: Kind, trail: Space, ending: Ending }
+type Drafts = List<Draft> where it.size <= 8
+
+fn Draft.line(self, minute: Int) -> Text {
+  "\u{feff}".repeat(@marks) + @lead.text + @kind.line(minute) + @trail.text + @ending.text
+}
+
+// What a line gets, if it isn't passed over.
+table Fate   | message: Str {
+  row        | ""
+  not_ended  | "it has no line ending"
+  unreadable | ""
+}
+
+// The fates of a feed's lines, each with its line's number. The rows come before the reports.
+type Fates = List<(Int, Fate)>
+
+// A plain version of the rules for lines: what's due once these bytes have arrived.
+fn fates_due(arrived: [u8], is_closed: Bool) -> Fates {
+  var fates = Fates()
+  parts = arrived.split('\n').list()
+  for minute, part in parts {
+    is_ended = minute < parts.size - 1
+    line = part.strip_prefix("\u{feff}") else part
+    if not is_ended and not is_closed { break }
+
+    text = line.trim()
+    if text.is_empty() or text.starts_with("#") or text == "time,stage".bytes { continue }
+    is_reading = text == Kind.reading.line(minute).bytes
+    fates.push(
+      (minute + 1, if not is_ended { :not_ended } else if is_reading { :row } else { :unreadable })
+    )
+  }
+
+  fates.sorted_by(((_, fate)) => fate is not :row)
+}
+
+fn fates_shown(stdout: Str, stderr: Str) -> Fates {
+  var fates = Fates()
+  for row in stdout.lines()[1..] {
+    when = time.parse(row.cut(',').0) else panic("not a row")
+    fates.push((when.seconds() / 60 + 1, :row))
+  }
+
+  for report in stderr.lines() {
+    (digits, some(why)) =
+      report.trim_prefix("loopflow: line ").cut_text(": left out: ") else panic("not a report")
+    fate = Fate.all.first_where(known => known.message != "" and why.starts_with(known.message))
+    fates.push((digits.to_int() else panic("not a line's number"), fate else :unreadable))
+  }
+
+  fates
+}
+
+// Each cut is some way back from the end of a line, since that's where a split can mislead.
+test "each line gets its row or report as soon as it's due, however the bytes are split" (
+  drafts: Drafts,
+  is_torn: Bool,
+  steps_back: List<(u8, u8)>,
+) with scenarios {
+  var feed = List<u8>(), ends: List<Int> = [0]
+  for minute, draft in drafts {
+    feed.extend(draft.line(minute))
+    ends.push(feed.size)
+  }
+
+  if is_torn { _ = feed.pop() }
+  cuts = steps_back.map(((line, back)) => {
+    (ends[Int(line) % ends.size] - Int(back) % 40).clamp(0, feed.size)
+  })
+
+  with_tool(() => {
+    write_file("feed", feed)
+    whole = run_command("{usual} feed")
+    due = fates_due(feed, is_closed: true)
+    expect fates_shown(whole.stdout, whole.stderr) == due
+    expect whole.exit_code == if due.all(((_, fate)) => fate is :row) { 0 } else { 1 }
+
+    process = start_command(usual)
+    var sent = 0
+    for cut in cuts.sorted() + [feed.size] {
+      process.type_bytes(feed[sent..cut])
+      sent = cut
+      expect process.wait_for_exit(1s) is none
+      expect fates_shown(process.stdout(), process.stderr())
+        == fates_due(feed[..sent], is_closed: false)
+    }
+
+    process.close_input()
+    expect process.wait_for_exit(1s) == whole.exit_code and process.stdout() == whole.stdout
+    expect fates_shown(process.stdout(), process.stderr()) == due
+  })
+}
