@@ -24,7 +24,7 @@ A feed that's a file is read to its present end. To follow a live one, use stand
 ## Input
 Both inputs are CSV without quotes, with lines that end in LF or CR LF. They may have blank lines, `#` comments, and a header that's spelled exactly as below. Stage is in m, flow in m³/s, and rate of rise in m/h.
 
-- **The feed** has lines of `time,stage`, with RFC 3339 times. A last line with no LF isn't a reading, however whole it looks, since the feed may have stopped partway through it. A CR alone doesn't end it. A live line that's still arriving is waited for. A blank line, a comment or the header needs no ending.
+- **The feed** has lines of `time,stage`, with RFC 3339 times. A last line with no LF isn't a reading, however whole it looks, since the feed may have stopped partway through it. A CR alone doesn't end it. A live line that's still arriving is waited for. A blank line, a comment or the header needs no ending. One byte-order mark is ignored at the start of any line, so each file of a rotated feed may begin with one.
 - **The rating file** has lines of `limb,stage,flow,rate`, as in `falling,3,61.4,-0.25`. The rate is the one at which that flow holds: above 0 on the `rising` limb, and below 0 on the `falling` one. Each limb needs two points or more, and the last line needs no ending. The rating's range is the stages that both limbs cover.
 
 A rating file is refused if any point has more than twice the flow of another at the same stage or a higher one. That's any two points, on either limb, in the rating's range or not, and the message names the lines of one such pair. Exactly twice is accepted. No check can find every slip: smaller mistakes, a wrong flow at either end that has nothing to be compared with, and swapped limbs can still pass.

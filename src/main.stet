@@ -11,6 +11,8 @@ import ./model { Limbs, Model }
 import ./reading { Line, Reading }
 import ./record { Record }
 
+const byte_order_mark = "\u{feff}"
+
 // Converts river stage to flow, corrected for the rate of rise.
 data Options {
   rating: cli.File,      // the rating file, with lines of limb,stage,flow,rate
@@ -75,11 +77,12 @@ fn fit(rating: cli.File) -> Limbs {
 }
 
 fn next_line(edit feed: io.Reader) -> Line? {
-  // It hands on each line that it reads, as it was read.
+  // It hands on each line that it reads, as it was read but for a byte-order mark.
   claim io.Reader.read_line.calls.size == 1
   claim if succeeds {
     match result {
-      some(line) => last io.Reader.read_line returned some(text) and text == line.text
+      some(line) => last io.Reader.read_line returned some(text)
+        and (text == line.text or text == byte_order_mark.bytes + line.text)
       none => last io.Reader.read_line returned none
     }
   } else {
@@ -92,7 +95,10 @@ fn next_line(edit feed: io.Reader) -> Line? {
   // `read_line` doesn't say whether it found an ending, but what it dropped does. That's 1 byte for
   // LF or 2 for CR LF, and 3 more for a byte-order mark. It keeps a CR that has no LF.
   dropped = feed.position() - start - text.size
-  Line { text, is_ended: dropped is 1 | 2 | 4 | 5 }
+
+  // Each file of a rotated feed may begin with a mark, but `read_line` only drops the first line's.
+  unmarked = if start == 0 { text[..] } else { text.strip_prefix(byte_order_mark) else text }
+  Line { text: unmarked, is_ended: dropped is 1 | 2 | 4 | 5 }
 }
 
 // Returns what went wrong with this line, if anything did.
