@@ -228,6 +228,56 @@ test "each file of a rotated feed may begin with a byte-order mark" with scenari
   })
 }
 
+const cr_inside = "left out: it has a CR inside it: "
+
+test "a feed with CR alone for endings is reported, even after a comment" with scenarios {
+  with_tool(() => {
+    run = run_with_rating(example, "# logger\r2020-01-05T06:00:00Z,3\r2020-01-05T06:15:00Z,3.1\r")
+    expect run.exit_code == 1 and run.stdout == header and run.stderr.lines().size == 1
+    expect run.stderr.starts_with("loopflow: line 1: {cr_inside}\"# logger")
+  })
+}
+
+test "a reading that shares a line with a comment is reported" with scenarios {
+  feed = "time,stage\n2020-01-05T06:00:00Z,3\n"
+    + "# battery low\r2020-01-05T06:15:00Z,3.1\n2020-01-05T06:30:00Z,3.2\n"
+  with_tool(() => {
+    write_file("rating", example)
+    write_file("feed", feed)
+    expect run_command("{usual} feed") == CommandResult {
+      exit_code: 1,
+      stdout: header
+        + "2020-01-05T06:00:00Z,3,64.722,,,64.722,,uncorrected,first_reading\n"
+        + "2020-01-05T06:30:00Z,3.2,77.738,rising,1.0765,72.216,0.4000,corrected,\n",
+      stderr: "loopflow: line 3: {cr_inside}\"# battery low\\x0d2020-01-05T06:15:00Z,3.1\"\n",
+    }
+  })
+}
+
+test "a live line is reported once, as soon as text follows its CR" with scenarios {
+  with_tool(() => {
+    process = start_command(usual)
+    process.type_text("1999-03-01T06:00:00Z,3\r ")
+    expect process.wait_for_exit(48h) is none and process.stderr() == ""
+
+    process.type_text("1")
+    expect becomes_true(1s, () => process.stderr().starts_with("loopflow: line 1: {cr_inside}"))
+    process.type_text("999-03-01T06:15:00Z,3\rmore\n" + dated(["06:30:00Z,3"]))
+    process.close_input()
+    expect process.wait_for_exit(1s) == 1 and process.stderr().lines().size == 1
+    expect process.stdout()
+      == header + dated(["06:30:00Z,3,100.000,,,100.000,,uncorrected,first_reading"])
+  })
+}
+
+test "a rating with a point after a comment's CR gives no record" with scenarios {
+  hidden = example.replace("rising,4,", "# gauged in March\rrising,4,")
+  with_tool(() => {
+    expect run_with_rating(hidden, "2020-01-05T06:00:00Z,4\n")
+      == CommandResult { exit_code: 2, stderr: "loopflow: rating: line 7: it has a CR inside it\n" }
+  })
+}
+
 test "a line that's still arriving is waited for" with scenarios {
   with_tool(() => {
     process = start_command(usual)
