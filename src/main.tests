@@ -1024,27 +1024,43 @@ table Space | text: Str {
   no_space  | ""
   spaces    | " \t"
   cr        | "\r"
+  wide_cr   | " \r\r "
 }
 
 type Marks = Int where 0 <= it <= 2
 
 // The parts of a feed line, in their order.
-type Draft { marks: Marks, lead: Space, kind: Kind, trail: Space, ending: Ending }
+type Draft { marks: Marks, lead: Space, kind: Kind, trail: Space, more: Kind?, ending: Ending }
 type Drafts = List<Draft> where it.size <= 8
 
 fn Draft.line(self, minute: Int) -> Text {
-  "\u{feff}".repeat(@marks) + @lead.text + @kind.line(minute) + @trail.text + @ending.text
+  text = @lead.text + @kind.line(minute) + @trail.text + (@more else :blank).line(minute)
+  "\u{feff}".repeat(@marks) + text + @ending.text
 }
 
 // What a line gets, if it isn't passed over.
 table Fate   | message: Str {
   row        | ""
+  cr_inside  | "it has a CR inside it"
   not_ended  | "it has no line ending"
   unreadable | ""
 }
 
 // The fates of a feed's lines, each with its line's number. The rows come before the reports.
 type Fates = List<(Int, Fate)>
+
+// Goes through a line a byte at a time, as it might arrive.
+fn first_flaw(line: [u8]) -> Fate? {
+  var has_text = false, is_past_cr = false
+  for byte in line {
+    if byte == '\r' and has_text { is_past_cr = true }
+    if byte.is_space() { continue }
+    if is_past_cr { return :cr_inside }
+    has_text = true
+  }
+
+  none
+}
 
 // A plain version of the rules for lines: what's due once these bytes have arrived.
 fn fates_due(arrived: [u8], is_closed: Bool) -> Fates {
@@ -1053,6 +1069,11 @@ fn fates_due(arrived: [u8], is_closed: Bool) -> Fates {
   for minute, part in parts {
     is_ended = minute < parts.size - 1
     line = part.strip_prefix("\u{feff}") else part
+    if first_flaw(line) is some(flaw) {
+      fates.push((minute + 1, flaw))
+      continue
+    }
+
     if not is_ended and not is_closed { break }
 
     text = line.trim()

@@ -77,6 +77,29 @@ test "a bad line is refused by its number" {
   expect refusal(rising + falling + bad.line) == "line 5: {bad.message}"
 }
 
+table Part | text: Str {
+  space    | " "
+  cr       | "\r"
+  comment  | "# 1998"
+  heading  | "limb,stage,flow,rate"
+  point    | "rising,2,50,0.5"
+}
+
+type Parts = List<Part> where it.size <= 6
+
+test "a line is refused for a CR exactly when it has text on both sides of one" (parts: Parts) {
+  is_text = parts.map(part => part is not :space | :cr)
+  var has_cr_inside = false
+  for at, part in parts {
+    if part is :cr and is_text[..at].has(true) and is_text[at..].has(true) { has_cr_inside = true }
+  }
+
+  line = parts.map(part => part.text).join("")
+  (file, number) = each(("\u{feff}{line}\n" + rising + falling, 1), (rising + falling + line, 5))
+  expect (refusal(file) == "line {number}: it has a CR inside it") == has_cr_inside
+  if is_text.count(flag => flag) <= 1 { expect refusal(file) is none }
+}
+
 test "a flow is compared with the others even if it's outside the range" {
   expect refusal(rising + falling + "rising,9,59,0.5") == over_twice(2, 5)
   expect refusal(rising + falling + "falling,0,17,-0.5") == over_twice(5, 3)

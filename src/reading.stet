@@ -19,9 +19,20 @@ spec fn is_remark(line: [u8]) -> Bool {
   text.size == 0 or text[0] == '#' or text == "time,stage".bytes
 }
 
+spec fn has_cr_inside(line: [u8]) -> Bool {
+  any cr in 0..line.size {
+    line[cr] == '\r'
+      and (any i in 0..cr { not line[i].is_space() })
+      and (any i in cr + 1..line.size { not line[i].is_space() })
+  }
+}
+
 // Returns none for a line that isn't meant as a reading: a blank one, a comment or the header.
 pub fn parse(line: Line) -> Reading? {
   claim never panics
+
+  // What a logger may have meant as two lines is always reported, so neither can hide the other.
+  claim if has_cr_inside(line.text) { fails }
 
   // No other line is passed over in silence.
   claim (succeeds and result is none) == is_remark(line.text)
