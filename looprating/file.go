@@ -23,6 +23,10 @@ func parse(file []byte) (rising, falling []point, err error) {
 	text := strings.TrimPrefix(string(file), "\ufeff")
 	for index, line := range strings.Split(text, "\n") {
 		line = strings.TrimSpace(line)
+		// This comes first, since a comment could hide a point after its CR.
+		if strings.Contains(line, "\r") {
+			return nil, nil, fmt.Errorf("line %d: it has a CR inside it", index+1)
+		}
 		if line == "" || line == header || strings.HasPrefix(line, "#") {
 			continue
 		}
