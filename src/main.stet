@@ -7,11 +7,10 @@ import reopen
 import system
 import tasks
 import ./conversion { Station, Window, is_code }
+import ./lines { Lines }
 import ./model { Limbs, Model }
 import ./reading { Line, Reading }
 import ./record { Record }
-
-const byte_order_mark = "\u{feff}"
 
 // Converts river stage to flow, corrected for the rate of rise.
 data Options {
@@ -63,8 +62,9 @@ claim before convert_feed(station, _, feed, max_ahead) {
 
 // Nothing else reads the feed or writes a row, so the claims of `convert_feed` are about the whole
 // run.
-claim never uses Stdin except [io.reader_or_stdin, io.Reader.read_line]
-claim never uses io.Reader.read_line except [next_line]
+claim never uses Stdin except [io.reader_or_stdin, io.Reader.fill]
+claim never uses io.Reader.fill except [Lines.next]
+claim never uses Lines.next except [next_line]
 claim never uses next_line except [convert_feed]
 claim never uses Stdout except [cli.read, cli.report, convert_feed]
 
@@ -76,29 +76,16 @@ fn fit(rating: cli.File) -> Limbs {
   }
 }
 
-fn next_line(edit feed: io.Reader) -> Line? {
-  // It hands on each line that it reads, as it was read but for a byte-order mark.
-  claim io.Reader.read_line.calls.size == 1
+fn next_line(edit feed: Lines) -> Line? {
+  // It hands on each line that it reads, as it was read.
+  claim Lines.next.calls.size == 1
   claim if succeeds {
-    match result {
-      some(line) => last io.Reader.read_line returned some(text)
-        and (text == line.text or text == byte_order_mark.bytes + line.text)
-      none => last io.Reader.read_line returned none
-    }
+    last Lines.next returned line and line == result
   } else {
-    io.Reader.read_line failed _
+    Lines.next failed _
   }
 
-  start = feed.position()
-  text = try (feed.read_line() catch e { fail Failure.bad_input("{e}") })
-
-  // `read_line` doesn't say whether it found an ending, but what it dropped does. That's 1 byte for
-  // LF or 2 for CR LF, and 3 more for a byte-order mark. It keeps a CR that has no LF.
-  dropped = feed.position() - start - text.size
-
-  // Each file of a rotated feed may begin with a mark, but `read_line` only drops the first line's.
-  unmarked = if start == 0 { text[..] } else { text.strip_prefix(byte_order_mark) else text }
-  Line { text: unmarked, is_ended: dropped is 1 | 2 | 4 | 5 }
+  feed.next() catch e { fail Failure.bad_input("{e}") }
 }
 
 // Returns what went wrong with this line, if anything did.
@@ -210,6 +197,9 @@ fn convert_feed(station: Station, limbs: Limbs, take feed: io.Reader, max_ahead:
     }
   }
 
+  // The lines are those of the feed that it was given.
+  claim before Lines.new(input) { identical(input, old feed) }
+
   // It only stops at the end of the feed, or when the feed or the record can't be used.
   claim if succeeds {
     last next_line returned none
@@ -229,8 +219,8 @@ fn convert_feed(station: Station, limbs: Limbs, take feed: io.Reader, max_ahead:
   claim never uses Stdout except [io.write_stdout]
   claim never uses record.write_row except [Record.add]
 
-  var log = Record.start(station), line_number = 0, is_complete = true
-  while next_line(edit feed) is some(line) {
+  var feed_lines = Lines(feed), log = Record.start(station), line_number = 0, is_complete = true
+  while next_line(edit feed_lines) is some(line) {
     invariant every record.write_row(row, _) returned _ {
       log.last_time is some(time) and row.reading.time <= time
     }

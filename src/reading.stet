@@ -4,10 +4,12 @@ import time
 // `stage` is in meters.
 pub data Reading { time: Moment, stage: F64 }
 
-// `text` is without its ending. Only the feed's last line can lack one.
+// `text` is without its ending or a byte-order mark. If it has a flaw, it may be just the line's
+// start. Otherwise only the feed's last line can lack an ending.
 pub data Line { text: List<u8>, is_ended: Bool }
 
 pub table BadLine | message: Str {
+  cr_inside       | "it has a CR inside it"
   not_ended       | "it has no line ending"
   bad_shape       | "expected time,stage"
   bad_time        | "the time isn't like 2027-01-07T06:00:00Z"
@@ -27,6 +29,15 @@ spec fn has_cr_inside(line: [u8]) -> Bool {
   }
 }
 
+pub spec fn is_flawed(line: [u8]) -> Bool { has_cr_inside(line) }
+
+// A flaw is a fault that can show before a line has ended, and that no later bytes can mend.
+pub fn flaw_of(text: [u8]) -> BadLine? {
+  claim (result is not none) == is_flawed(text)
+
+  if text.trim().has('\r') { :cr_inside } else { none }
+}
+
 // Returns none for a line that isn't meant as a reading: a blank one, a comment or the header.
 pub fn parse(line: Line) -> Reading? {
   claim never panics
@@ -34,15 +45,20 @@ pub fn parse(line: Line) -> Reading? {
   // What a logger may have meant as two lines is always reported, so neither can hide the other.
   claim if has_cr_inside(line.text) { fails }
 
+  // A flawed line is reported for its flaw, whatever else it holds.
+  claim (fails BadLine.cr_inside) == has_cr_inside(line.text)
+
   // No other line is passed over in silence.
-  claim (succeeds and result is none) == is_remark(line.text)
+  claim (succeeds and result is none) == (is_remark(line.text) and not is_flawed(line.text))
 
   // A line that wasn't ended may have lost anything, so that's the reason that's given for it.
-  claim (fails BadLine.not_ended) == (not line.is_ended and not is_remark(line.text))
+  claim (fails BadLine.not_ended)
+    == (not line.is_ended and not is_remark(line.text) and not is_flawed(line.text))
 
   // A time, a comma, a number and an ending always give that reading, and nothing else gives one.
   claim if not is_remark(line.text) {
     if line.is_ended
+        and not is_flawed(line.text)
         and line.text.trim().cut(',') is (first, some(second))
         and not second.has(',')
         and time.parse(first.trim()) is some(moment)
@@ -52,6 +68,8 @@ pub fn parse(line: Line) -> Reading? {
       fails
     }
   }
+
+  if flaw_of(line.text) is some(flaw) { fail flaw }
 
   trimmed = line.text.trim()
   if trimmed.is_empty() or trimmed.starts_with("#") or trimmed == "time,stage".bytes { return none }
