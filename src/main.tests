@@ -278,6 +278,54 @@ test "a rating with a point after a comment's CR gives no record" with scenarios
   })
 }
 
+const too_long = "left out: it's too long: "
+
+test "a line of 4,096 bytes is read, whatever is around it" with scenarios {
+  longest = each("", "\u{feff}") + "2020-01-05T06:15:00Z,3.1".pad_end(4096)
+  feed = "# logger\r\r\n\r2020-01-05T06:00:00Z,3\r \r\n{longest}{each("\r\n", "\n")}# end\r"
+  rows = "2020-01-05T06:00:00Z,3,64.722,,,64.722,,uncorrected,first_reading\n"
+    + "2020-01-05T06:15:00Z,3.1,73.657,rising,1.0766,68.418,0.4000,corrected,\n"
+  with_tool(() => {
+    expect run_with_rating(example, feed) == CommandResult { stdout: header + rows }
+  })
+}
+
+test "a line of 4,097 bytes is too long, whatever it holds" with scenarios {
+  long = each("2020-01-05T06:15:00Z,3.1", "# gauge 4", "time,stage", "").pad_end(4097)
+  rows = "2020-01-05T06:00:00Z,3,64.722,,,64.722,,uncorrected,first_reading\n"
+    + "2020-01-05T06:30:00Z,3.2,77.738,rising,1.0765,72.216,0.4000,corrected,\n"
+  with_tool(() => {
+    run = run_with_rating(example, "2020-01-05T06:00:00Z,3\n{long}\n2020-01-05T06:30:00Z,3.2\n")
+    expect run.exit_code == 1 and run.stdout == header + rows
+    expect run.stderr.lines().size == 1 and run.stderr.starts_with("loopflow: line 2: {too_long}")
+  })
+}
+
+test "a live line is reported once, as soon as it's too long" with scenarios {
+  // The last of these bytes shows the fault. A CR may yet be the start of a CR LF.
+  (waiting, last) = each(("", " "), ("\r", "\r"), ("\r", "x"))
+  with_tool(() => {
+    process = start_command(usual)
+    process.type_text("\u{feff}{"#".repeat(4096)}{waiting}")
+    expect process.wait_for_exit(48h) is none and process.stderr() == ""
+
+    process.type_text(last)
+    expect becomes_true(1s, () => process.stderr().starts_with("loopflow: line 1: {too_long}"))
+    process.type_text("more\rmore".repeat(1000))
+    process.close_input()
+    expect process.wait_for_exit(1s) == 1 and process.stderr().lines().size == 1
+  })
+}
+
+test "a rating's line may be of any length" with scenarios {
+  padded = example.replace("rising,4,", "{"#".repeat(5000)}\nrising,4,{" ".repeat(200_000)}")
+  with_tool(() => {
+    expect run_with_rating(padded, dated(["06:00:00Z,4"])) == CommandResult {
+      stdout: header + dated(["06:00:00Z,4,105.595,,,105.595,,uncorrected,first_reading"]),
+    }
+  })
+}
+
 test "a line that's still arriving is waited for" with scenarios {
   with_tool(() => {
     process = start_command(usual)
