@@ -21,6 +21,9 @@ pub fn Lines.next(edit self) -> Line? {
   claim @input.name == old @input.name and @input.end == old @input.end
   claim if fails { io.Reader.fill failed _ }
 
+  // However long a line is, it never asks for more than a mark, 4,096 bytes and a CR LF.
+  claim before io.Reader.fill(_, wanted) { wanted <= 3 + 4096 + 2 }
+
   // It hands on each line of the feed in turn, however the bytes were split as they arrived.
   claim every contents: List<u8> {
     if succeeds and is_feed(@input, contents) {

@@ -1077,19 +1077,31 @@ table Space | text: Str {
 
 type Marks = Int where 0 <= it <= 2
 
+type NearLimit = Int where 4090 <= it <= 4098
+
 // The parts of a feed line, in their order.
-type Draft { marks: Marks, lead: Space, kind: Kind, trail: Space, more: Kind?, ending: Ending }
+type Draft {
+  marks: Marks,
+  lead: Space,
+  kind: Kind,
+  padded_to: NearLimit?,
+  trail: Space,
+  more: Kind?,
+  ending: Ending,
+}
+
 type Drafts = List<Draft> where it.size <= 8
 
 fn Draft.line(self, minute: Int) -> Text {
-  text = @lead.text + @kind.line(minute) + @trail.text + (@more else :blank).line(minute)
-  "\u{feff}".repeat(@marks) + text + @ending.text
+  start = (@lead.text + @kind.line(minute)).pad_end(@padded_to else 0)
+  "\u{feff}".repeat(@marks) + start + @trail.text + (@more else :blank).line(minute) + @ending.text
 }
 
 // What a line gets, if it isn't passed over.
 table Fate   | message: Str {
   row        | ""
   cr_inside  | "it has a CR inside it"
+  too_long   | "it's too long"
   not_ended  | "it has no line ending"
   unreadable | ""
 }
@@ -1098,9 +1110,11 @@ table Fate   | message: Str {
 type Fates = List<(Int, Fate)>
 
 // Goes through a line a byte at a time, as it might arrive.
-fn first_flaw(line: [u8]) -> Fate? {
+fn first_flaw(line: [u8], may_have_lf: Bool) -> Fate? {
   var has_text = false, is_past_cr = false
-  for byte in line {
+  for at, byte in line {
+    may_be_ending = byte == '\r' and at == line.size - 1 and may_have_lf
+    if at >= 4096 and not may_be_ending { return :too_long }
     if byte == '\r' and has_text { is_past_cr = true }
     if byte.is_space() { continue }
     if is_past_cr { return :cr_inside }
@@ -1117,7 +1131,7 @@ fn fates_due(arrived: [u8], is_closed: Bool) -> Fates {
   for minute, part in parts {
     is_ended = minute < parts.size - 1
     line = part.strip_prefix("\u{feff}") else part
-    if first_flaw(line) is some(flaw) {
+    if first_flaw(line, may_have_lf: is_ended or not is_closed) is some(flaw) {
       fates.push((minute + 1, flaw))
       continue
     }
