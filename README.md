@@ -27,7 +27,12 @@ Both inputs are CSV without quotes, with lines that end in LF or CR LF. They may
 - **The feed** has lines of `time,stage`, with RFC 3339 times. A last line with no LF isn't a reading, however whole it looks, since the feed may have stopped partway through it. A live line that's still arriving is waited for. A blank line, a comment or the header needs no ending. One byte-order mark is ignored at the start of any line, so each file of a rotated feed may begin with one.
 - **The rating file** has lines of `limb,stage,flow,rate`, as in `falling,3,61.4,-0.25`. The rate is the one at which that flow holds: above 0 on the `rising` limb, and below 0 on the `falling` one. Each limb needs two points or more, and the last line needs no ending. The rating's range is the stages that both limbs cover.
 
-**A CR alone doesn't end a line.** A feed line that has text both before and after a CR is left out and reported, even if it begins with `#`. Text is anything but white space, so CR CR LF and LF CR are fine. The report comes as soon as the text after the CR arrives, and the rest of the line, up to its LF, is passed over. A rating file that has such a line is refused.
+A feed line is left out and reported, whatever it holds and even if it begins with `#`, for either of two flaws:
+
+- **It has a CR inside it,** with text both before and after. A CR alone doesn't end a line. Text is anything but white space, so CR CR LF and LF CR are fine. A rating file that has such a line is refused.
+- **It's too long,** at more than 4,096 bytes. That doesn't count its LF or CR LF, or a byte-order mark at its start. The rating file has no such limit.
+
+The report comes as soon as the bytes that show the flaw have arrived, and may quote just the line's start. The line is reported once, for the flaw that shows first and for nothing else. The rest of it, up to its LF, is passed over without being kept.
 
 A rating file is refused if any point has more than twice the flow of another at the same stage or a higher one. That's any two points, on either limb, in the rating's range or not, and the message names the lines of one such pair. Exactly twice is accepted. No check can find every slip: smaller mistakes, a wrong flow at either end that has nothing to be compared with, and swapped limbs can still pass.
 
@@ -55,7 +60,7 @@ If several reasons apply, a `no_flow` one comes first, and then the first in the
 
 A correction is only applied if its factor, before rounding, is from 0.5 to 2, ends included. Noise within those limits still shows in the flow, unless you use the options below. A `too_fast` row has the steady flow, its limb and its rate, and can still be a later reading's base.
 
-A line is left out, and reported on standard error, if it has a CR inside it, has no line ending, can't be read, isn't later than the last row, or is more than `--max-ahead` (1h by default) ahead of the machine's clock. Raise `--max-ahead` if the machine's clock is behind the logger's, or every reading may be left out.
+A line is left out, and reported on standard error, if it has a CR inside it, is too long, has no line ending, can't be read, isn't later than the last row, or is more than `--max-ahead` (1h by default) ahead of the machine's clock. Raise `--max-ahead` if the machine's clock is behind the logger's, or every reading may be left out.
 
 The exit code is 0 if all went well, 1 if a line was left out or a flow was lost to the model, 2 if an option is wrong or is given twice, or an input can't be used, and 3 if the record can't be written. 101 means that the command itself crashed.
 

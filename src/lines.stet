@@ -1,4 +1,5 @@
-// Splits the feed into lines, and waits for no more of one than it takes to judge it.
+// Splits the feed into lines, and neither keeps nor waits for more of one than it takes to judge
+// it.
 import io
 import ./reading { Line, flaw_of, is_flawed }
 
@@ -74,7 +75,7 @@ fn peek_line(edit input: io.Reader) -> Line? {
   var seen = 0
   while input.fill(seen + 1) > seen {
     invariant input.name == old input.name and input.end == old input.end
-    invariant input.position() == start
+    invariant input.position() == start and seen < 3 + 4096 + 2
     invariant 0 <= seen <= input.buffered().size and not input.buffered()[..seen].has('\n')
 
     if first_line(input.buffered()) is some(line) { return line }
@@ -90,12 +91,14 @@ fn peek_line(edit input: io.Reader) -> Line? {
 
 // Returns none if it takes more bytes to judge the line.
 fn first_line(arrived: [u8]) -> Line? {
-  claim if result is none { not arrived.has('\n') }
+  claim if result is none { not arrived.has('\n') and arrived.size < 3 + 4096 + 2 }
   claim every feed: List<u8> {
     if arrived.is_prefix_of(feed) and result is not none { is_first_line(result, feed) }
   }
 
   (start, rest) = without_mark(arrived).cut('\n')
+
+  // A CR that's the last byte so far may be the start of a CR LF, so it doesn't count yet.
   text = start.strip_suffix("\r") else start
   if rest is none and flaw_of(text) is none { return none }
   Line { text, is_ended: rest is not none }

@@ -816,8 +816,9 @@ fn Gauge.expect_record(self, samples: [Sample]) {
   var feed = "", now = Moment.epoch(), kept = List<Kept>()
   for sample in samples {
     now += sample.after
-    feed.add("{time.Timestamp.of(now)},{" ".repeat(sample.padding)}{@bed + sample.depth}\n")
-    if kept.all(earlier => earlier.0 < now) { kept.push((now, sample.depth)) }
+    line = "{time.Timestamp.of(now)},{" ".repeat(sample.padding)}{@bed + sample.depth}"
+    feed.add("{line}\n")
+    if line.size <= 4096 and kept.all(earlier => earlier.0 < now) { kept.push((now, sample.depth)) }
   }
 
   with_tool(() => {
@@ -924,9 +925,9 @@ test "a stage at or below the gauge's datum, or far above it, gets its flow" wit
   Gauge { bed: each(-430.0, -5.0, -3.0, -1.0, 3800.0) }.expect_record(samples)
 }
 
-test "a line of any length is converted" with scenarios {
+test "a long line is converted, unless it's over the limit" with scenarios {
   Gauge {}.expect_record([
-    Sample { after: 0s, depth: 2.0, padding: each(60, 5000, 200_000) },
+    Sample { after: 0s, depth: 2.0, padding: each(60, 4000, 5000, 200_000) },
     Sample { after: 15m, depth: 3.0 },
   ])
 }

@@ -1,6 +1,8 @@
 // A stage reading, and the line of the feed that it comes from.
 import time
 
+const max_line_bytes = 4096
+
 // `stage` is in meters.
 pub data Reading { time: Moment, stage: F64 }
 
@@ -10,6 +12,7 @@ pub data Line { text: List<u8>, is_ended: Bool }
 
 pub table BadLine | message: Str {
   cr_inside       | "it has a CR inside it"
+  too_long        | "it's too long"
   not_ended       | "it has no line ending"
   bad_shape       | "expected time,stage"
   bad_time        | "the time isn't like 2027-01-07T06:00:00Z"
@@ -29,13 +32,15 @@ spec fn has_cr_inside(line: [u8]) -> Bool {
   }
 }
 
-pub spec fn is_flawed(line: [u8]) -> Bool { has_cr_inside(line) }
+pub spec fn is_flawed(line: [u8]) -> Bool { has_cr_inside(line) or line.size > 4096 }
 
 // A flaw is a fault that can show before a line has ended, and that no later bytes can mend.
 pub fn flaw_of(text: [u8]) -> BadLine? {
   claim (result is not none) == is_flawed(text)
 
-  if text.trim().has('\r') { :cr_inside } else { none }
+  // Past the limit, the line was too long before any CR in it could show.
+  if text.first_items(max_line_bytes).trim().has('\r') { return :cr_inside }
+  if text.size > max_line_bytes { :too_long } else { none }
 }
 
 // Returns none for a line that isn't meant as a reading: a blank one, a comment or the header.
@@ -45,8 +50,10 @@ pub fn parse(line: Line) -> Reading? {
   // What a logger may have meant as two lines is always reported, so neither can hide the other.
   claim if has_cr_inside(line.text) { fails }
 
-  // A flawed line is reported for its flaw, whatever else it holds.
-  claim (fails BadLine.cr_inside) == has_cr_inside(line.text)
+  // A flawed line is reported for the flaw that shows first, whatever else it holds.
+  spec shows_cr = has_cr_inside(line.text[..min(line.text.size, 4096)])
+  claim (fails BadLine.cr_inside) == shows_cr
+  claim (fails BadLine.too_long) == (line.text.size > 4096 and not shows_cr)
 
   // No other line is passed over in silence.
   claim (succeeds and result is none) == (is_remark(line.text) and not is_flawed(line.text))
