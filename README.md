@@ -27,6 +27,8 @@ Both inputs are CSV without quotes, with lines that end in LF or CR LF. They may
 - **The feed** has lines of `time,stage`, with RFC 3339 times. A last line with no LF isn't a reading, however whole it looks, since the feed may have stopped partway through it. A live line that's still arriving is waited for. A blank line, a comment or the header needs no ending. One byte-order mark is ignored at the start of any line, so each file of a rotated feed may begin with one.
 - **The rating file** has lines of `limb,stage,flow,rate`, as in `falling,3,61.4,-0.25`. The rate is the one at which that flow holds: above 0 on the `rising` limb, and below 0 on the `falling` one. Each limb needs two points or more, and the last line needs no ending. The rating's range is the stages that both limbs cover.
 
+**The rule on endings protects only the last line.** If a logger stops partway through a line and ends it later, as when it restarts, the torn line can't be told from a true one. A stage of 3.85 that's torn to `3.` is taken as 3, which gives that row the wrong flow and the next one the wrong correction. `--max-jump` marks a large tear: with a limit of 0.1, both of those rows are `jump`. A tear within the limit still passes.
+
 A feed line is left out and reported, whatever it holds and even if it begins with `#`, for either of two flaws:
 
 - **It has a CR inside it,** with text both before and after. A CR alone doesn't end a line. Text is anything but white space, so CR CR LF and LF CR are fine. A rating file that has such a line is refused.

@@ -195,6 +195,21 @@ test "a torn last line on standard input is left out" with scenarios {
   })
 }
 
+test "a torn line that's ended later is a reading, which --max-jump marks" with scenarios {
+  feed = dated(["06:00:00Z,3.8", "06:15:00Z,3.", "06:30:00Z,3.9"])
+  with_tool(() => {
+    unmarked = run_example("", feed)
+    expect unmarked.exit_code == 0 and unmarked.stdout.contains("Z,3.9,158.240,rising,")
+    expect run_example("--max-jump 0.1", feed) == CommandResult {
+      stdout: header + dated([
+        "06:00:00Z,3.8,96.813,,,96.813,,uncorrected,first_reading",
+        "06:15:00Z,3,64.722,,,64.722,,uncorrected,jump",
+        "06:30:00Z,3.9,101.172,,,101.172,,uncorrected,jump",
+      ]),
+    }
+  })
+}
+
 test "a CR alone doesn't end a file's last line" with scenarios {
   with_tool(() => {
     write_file("rating", example)
