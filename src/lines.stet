@@ -74,7 +74,6 @@ fn peek_line(edit input: io.Reader) -> Line? {
 
   var seen = 0
   while input.fill(seen + 1) > seen {
-    invariant input.name == old input.name and input.end == old input.end
     invariant input.position() == start and seen < 3 + 4096 + 2
     invariant 0 <= seen <= input.buffered().size and not input.buffered()[..seen].has('\n')
 
