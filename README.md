@@ -116,8 +116,13 @@ The model is the process whose command is in loopflow.foreign/. Leave both `loop
 ## What's proved
 These rules are proved of every run, whatever the feed holds and whatever the model answers. **That a run survives a crash of the model is only tested.**
 
+**Lines**
+- The feed is split into the same lines however its bytes arrive, as long as a feed file isn't overwritten during the run. Each is taken whole, less its ending and one byte-order mark, or else far enough to show its first flaw.
+- A line that's too long or has a CR inside it is left out, for the flaw that shows first. The only lines that are passed over in silence are blank ones, comments and the header, with neither flaw.
+- However long a line is, no more than 4,101 bytes of the feed are asked for at a time. The memory that Stet's reader takes for that is only tested.
+
 **Readings and rows**
-- Each line that has a time, a comma, a number and an ending is a reading. No row comes from any other line.
+- Each line that has a time, a comma, a number, an ending and neither flaw is a reading. No row comes from any other line.
 - Each reading gets exactly one row, before the next line is read, even if the model gives no answer. The exceptions get none: a reading that isn't later than the last row, or is more than `--max-ahead` ahead of the clock.
 - Each row is later than all the rows before it.
 - A row is `missing` exactly when its line has the `--missing` code. It gets no flow and doesn't wait for the model. It plays no part in any rate, gap or jump.
@@ -143,8 +148,8 @@ These rules are proved of every run, whatever the feed holds and whatever the mo
 
 **Only tested:**
 - **The model:** that its flows and its range are right for the rating file, that it refuses a bad file, and that it answers at all. So is catching its crash and rebuilding it.
-- **The input:** reading the options, opening the files, splitting the feed into lines, and telling whether a line has an ending. Stet's reading of a time or a number is taken as right.
+- **The input:** reading the options and refusing a repeated one, opening the files, and reporting a flawed line without waiting for its end. Stet's reading of a time or a number is taken as right.
 - **The rounding** to four places, for the level band and for jumps.
 - **The output:** the rules above are about a row's values, before they're turned into text. The text is only tested, and that includes the `limb` and `rate_from` columns, the empty fields, and the `1.0000` of a row in the level band. So are the reports on standard error, and the choice between exit codes 2 and 3.
 
-The tests compare whole runs with a plain version of the spec. They use short and long gap limits, random mixes of the options for noise, missing-value codes in range and out of it, stages below the datum and long lines. test/window.py runs a noisy flood with and without codes, and a week of one-second readings with a one-hour window. test/crash.py kills the model hundreds of times in 200,000 readings, and expects the same record as without. It also freezes the model, and expects that to cost only the flow that was waiting, and not to delay the exit or change its code. Killing a frozen model has to bring the flows back.
+The tests compare whole runs with a plain version of the spec. They use short and long gap limits, random mixes of the options for noise, missing-value codes in range and out of it, stages below the datum and long lines. Drawn feeds with byte-order marks, CRs and lines around the limit are sent in drawn pieces, and each row and report has to come just when it's due. test/long_line.py sends a line of 300 MB by a file, a named pipe and standard input, and checks the peak memory. test/window.py runs a noisy flood with and without codes, and a week of one-second readings with a one-hour window. test/crash.py kills the model hundreds of times in 200,000 readings, and expects the same record as without. It also freezes the model, and expects that to cost only the flow that was waiting, and not to delay the exit or change its code. Killing a frozen model has to bring the flows back.
