@@ -1,21 +1,10 @@
 // These tests run the real main, with the real Go model, on a simulated machine.
 import time
 import server/scenarios { CommandResult, becomes_true, run_command, start_command, write_file }
-
-// At a stage of 3, the steady flow is 100 and k is 0.75.
-const rating = "rising,1,12.5,0.75\nrising,3,125,0.75\nrising,5,250,0.75\n"
-  + "falling,1,6.25,-0.8125\nfalling,3,62.5,-0.8125\nfalling,5,125,-0.8125\n"
-
-const header = "time,stage,flow,limb,correction,steady_flow,rate,status,reason\n"
-const window_header = "time,stage,flow,limb,correction,steady_flow,rate,status,reason,rate_from\n"
-const usual = "--gap-limit 30m rating"
-
-fn with_tool(scene: fn()) {
-  scenarios.run(main, autostart: false, files: [("rating", rating), ("bad", "rising,1\n")], scene)
+import ./runs/harness {
+  dated, example_rating, header, round_rating, run_feed, run_feed_file, usual, window_header,
+  with_rating,
 }
-
-// Puts a date in front of each line, which begins with a time of day.
-fn dated(lines: [Str]) -> Text { lines.map(line => "1999-03-01T{line}\n").join("") }
 
 test "each kind of row" with scenarios {
   feed = dated([
@@ -33,14 +22,14 @@ test "each kind of row" with scenarios {
     "09:00:00Z,1,10.000,,,10.000,,uncorrected,after_gap",
     "09:30:00Z,3,200.000,rising,2.0000,100.000,4.0000,corrected,",
   ])
-  with_tool(() => {
-    expect run_command(usual, input: feed) == CommandResult { stdout: header + rows }
+  with_rating(round_rating, () => {
+    expect run_feed(feed) == CommandResult { stdout: header + rows }
   })
 }
 
 test "a bad, repeated or late line is reported, and has no effect on the rest" with scenarios {
   feed = dated(["06:00:00Z,5", "06:00:00Z,4", "05:00:00Z,2", "06:10:00Z,", "08:00:00Z,3"])
-  with_tool(() => {
+  with_rating(round_rating, () => {
     expect run_command("--gap-limit 2h rating", input: feed) == CommandResult {
       exit_code: 1,
       stdout: header + dated([
@@ -58,24 +47,24 @@ test "a bad, repeated or late line is reported, and has no effect on the rest" w
 }
 
 test "a reading from the future doesn't shut out the ones after it" with scenarios {
-  with_tool(() => {
+  with_rating(round_rating, () => {
     now = Clock.now()
     feed = "{now},3\n9999-01-01T00:00:00Z,3\n{now + 2h},3\n{now + 50m},3\n"
-    usually = run_command(usual, input: feed)
+    usually = run_feed(feed)
     expect usually.exit_code == 1 and usually.stdout.lines().size == 3
     for number in [2, 3] {
       expect usually.stderr.contains("line {number}: left out: the time is further ahead")
     }
 
-    lenient = run_command("--max-ahead 3h {usual}", input: "{now},3\n{now + 2h},3\n")
+    lenient = run_feed("{now},3\n{now + 2h},3\n", "--max-ahead 3h")
     expect lenient.exit_code == 0 and lenient.stdout.lines().size == 3
   })
 }
 
 test "a flow that's lost to the model is reported, and the run goes on" with scenarios {
   for _ in 0..3 { model.Model.steady.answer_next(:timed_out) }
-  with_tool(() => {
-    expect run_command(usual, input: dated(["06:00:00Z,3", "06:30:00Z,5"])) == CommandResult {
+  with_rating(round_rating, () => {
+    expect run_feed(dated(["06:00:00Z,3", "06:30:00Z,5"])) == CommandResult {
       exit_code: 1,
       stdout: header + dated([
         "06:00:00Z,3,,,,,,no_flow,model_failed",
@@ -93,7 +82,7 @@ test "a flow that's lost to the model is reported, and the run goes on" with sce
 }
 
 test "a row is written while the feed is still open" with scenarios {
-  with_tool(() => {
+  with_rating(round_rating, () => {
     process = start_command(usual)
     process.type_text(dated(["06:00:00Z,3"]))
     expect becomes_true(1s, () => process.stdout().contains("first_reading"))
@@ -105,7 +94,7 @@ test "a row is written while the feed is still open" with scenarios {
 }
 
 test "a live feed is judged by the clock as each reading arrives" with scenarios {
-  with_tool(() => {
+  with_rating(round_rating, () => {
     process = start_command(usual)
     for _ in 0..3 {
       expect process.wait_for_exit(48h) is none
@@ -118,7 +107,8 @@ test "a live feed is judged by the clock as each reading arrives" with scenarios
 }
 
 test "it doesn't start without a rating, a feed and a gap limit" with scenarios {
-  with_tool(() => {
+  with_rating(round_rating, () => {
+    write_file("bad", "rising,1\n")
     expect run_command("--gap-limit 1m bad") == CommandResult {
       exit_code: 2,
       stderr: "loopflow: bad: line 1: expected limb,stage,flow,rate\n",
@@ -132,13 +122,6 @@ test "it doesn't start without a rating, a feed and a gap limit" with scenarios 
     expect run_command("rating").exit_code == 2
     expect run_command("--gap-limit 0s rating").exit_code == 2
   })
-}
-
-const example: [u8] = embed "../example/rating.csv"
-
-fn run_with_rating(contents: [u8], feed: [u8]) -> CommandResult {
-  write_file("rating", contents)
-  run_command(usual, input: feed)
 }
 
 fn refused_rating(large: Int, small: Int) -> CommandResult {
@@ -156,17 +139,16 @@ test "a rating with a mistyped flow gives no record" with scenarios {
     ("rising,5,157.3", "rising,5,1573", 8, 14),
   )
 
-  with_tool(() => {
-    expect run_with_rating(example.replace(right, wrong), dated(["06:00:00Z,2.9", "06:15:00Z,3"]))
-      == refused_rating(large, small)
+  with_rating(example_rating.replace(right, wrong), () => {
+    expect run_feed(dated(["06:00:00Z,2.9", "06:15:00Z,3"])) == refused_rating(large, small)
   })
 }
 
 test "a rating whose flow sinks by small steps gives no record" with scenarios {
   sinking = "rising,1,100,0.5\nrising,2,60,0.5\nrising,3,45,0.5\n"
     + "falling,1,80,-0.5\nfalling,2,55,-0.5\nfalling,3,40,-0.5\n"
-  with_tool(() => {
-    expect run_with_rating(sinking, dated(["06:00:00Z,2.9", "06:15:00Z,3"])) == refused_rating(1, 3)
+  with_rating(sinking, () => {
+    expect run_feed(dated(["06:00:00Z,2.9", "06:15:00Z,3"])) == refused_rating(1, 3)
   })
 }
 
@@ -179,15 +161,15 @@ test "a rating may have scatter, and one flow that's exactly twice another" with
     "07:00:00Z,2.75,81.889,,,81.889,,uncorrected,after_gap",
     "07:30:00Z,3,120.000,rising,1.1767,101.980,0.5000,corrected,",
   ])
-  with_tool(() => {
-    expect run_with_rating(scattered, feed) == CommandResult { stdout: header + rows }
+  with_rating(scattered, () => {
+    expect run_feed(feed) == CommandResult { stdout: header + rows }
   })
 }
 
 test "a torn last line on standard input is left out" with scenarios {
-  with_tool(() => {
+  with_rating(example_rating, () => {
     feed = dated(["06:00:00Z,3.8"]) + "1999-03-01T06:15:00Z,3."
-    expect run_with_rating(example, feed) == CommandResult {
+    expect run_feed(feed) == CommandResult {
       exit_code: 1,
       stdout: header + dated(["06:00:00Z,3.8,96.813,,,96.813,,uncorrected,first_reading"]),
       stderr: "loopflow: line 2: left out: it has no line ending: \"1999-03-01T06:15:00Z,3.\"\n",
@@ -197,10 +179,10 @@ test "a torn last line on standard input is left out" with scenarios {
 
 test "a torn line that's ended later is a reading, which --max-jump marks" with scenarios {
   feed = dated(["06:00:00Z,3.8", "06:15:00Z,3.", "06:30:00Z,3.9"])
-  with_tool(() => {
-    unmarked = run_example("", feed)
+  with_rating(example_rating, () => {
+    unmarked = run_feed(feed)
     expect unmarked.exit_code == 0 and unmarked.stdout.contains("Z,3.9,158.240,rising,")
-    expect run_example("--max-jump 0.1", feed) == CommandResult {
+    expect run_feed(feed, "--max-jump 0.1") == CommandResult {
       stdout: header + dated([
         "06:00:00Z,3.8,96.813,,,96.813,,uncorrected,first_reading",
         "06:15:00Z,3,64.722,,,64.722,,uncorrected,jump",
@@ -211,11 +193,9 @@ test "a torn line that's ended later is a reading, which --max-jump marks" with 
 }
 
 test "a CR alone doesn't end a file's last line" with scenarios {
-  with_tool(() => {
-    write_file("rating", example)
+  with_rating(example_rating, () => {
     ended = dated(["06:00:00Z,3.8\r", "06:15:00Z,3.85\r"])
-    write_file("feed", "time,stage\r\n{ended}1999-03-01T06:30:00Z,3.9\r")
-    run = run_command("{usual} feed")
+    run = run_feed_file("time,stage\r\n{ended}1999-03-01T06:30:00Z,3.9\r")
     expect run.exit_code == 1
     expect run.stderr.starts_with("loopflow: line 4: left out: it has no line ending: ")
     expect run.stdout
@@ -238,16 +218,16 @@ test "each file of a rotated feed may begin with a byte-order mark" with scenari
     2020-01-05T06:45:00Z,3.3,81.938,rising,1.0766,76.109,0.4000,corrected,
 
     """
-  with_tool(() => {
-    expect run_with_rating(example, feed) == CommandResult { stdout: header + rows }
+  with_rating(example_rating, () => {
+    expect run_feed(feed) == CommandResult { stdout: header + rows }
   })
 }
 
 const cr_inside = "left out: it has a CR inside it: "
 
 test "a feed with CR alone for endings is reported, even after a comment" with scenarios {
-  with_tool(() => {
-    run = run_with_rating(example, "# logger\r2020-01-05T06:00:00Z,3\r2020-01-05T06:15:00Z,3.1\r")
+  with_rating(example_rating, () => {
+    run = run_feed("# logger\r2020-01-05T06:00:00Z,3\r2020-01-05T06:15:00Z,3.1\r")
     expect run.exit_code == 1 and run.stdout == header and run.stderr.lines().size == 1
     expect run.stderr.starts_with("loopflow: line 1: {cr_inside}\"# logger")
   })
@@ -256,10 +236,8 @@ test "a feed with CR alone for endings is reported, even after a comment" with s
 test "a reading that shares a line with a comment is reported" with scenarios {
   feed = "time,stage\n2020-01-05T06:00:00Z,3\n"
     + "# battery low\r2020-01-05T06:15:00Z,3.1\n2020-01-05T06:30:00Z,3.2\n"
-  with_tool(() => {
-    write_file("rating", example)
-    write_file("feed", feed)
-    expect run_command("{usual} feed") == CommandResult {
+  with_rating(example_rating, () => {
+    expect run_feed_file(feed) == CommandResult {
       exit_code: 1,
       stdout: header
         + "2020-01-05T06:00:00Z,3,64.722,,,64.722,,uncorrected,first_reading\n"
@@ -270,7 +248,7 @@ test "a reading that shares a line with a comment is reported" with scenarios {
 }
 
 test "a live line is reported once, as soon as text follows its CR" with scenarios {
-  with_tool(() => {
+  with_rating(round_rating, () => {
     process = start_command(usual)
     process.type_text("1999-03-01T06:00:00Z,3\r ")
     expect process.wait_for_exit(48h) is none and process.stderr() == ""
@@ -286,9 +264,9 @@ test "a live line is reported once, as soon as text follows its CR" with scenari
 }
 
 test "a rating with a point after a comment's CR gives no record" with scenarios {
-  hidden = example.replace("rising,4,", "# gauged in March\rrising,4,")
-  with_tool(() => {
-    expect run_with_rating(hidden, "2020-01-05T06:00:00Z,4\n")
+  hidden = example_rating.replace("rising,4,", "# gauged in March\rrising,4,")
+  with_rating(hidden, () => {
+    expect run_feed("2020-01-05T06:00:00Z,4\n")
       == CommandResult { exit_code: 2, stderr: "loopflow: rating: line 7: it has a CR inside it\n" }
   })
 }
@@ -300,8 +278,8 @@ test "a line of 4,096 bytes is read, whatever is around it" with scenarios {
   feed = "# logger\r\r\n\r2020-01-05T06:00:00Z,3\r \r\n{longest}{each("\r\n", "\n")}# end\r"
   rows = "2020-01-05T06:00:00Z,3,64.722,,,64.722,,uncorrected,first_reading\n"
     + "2020-01-05T06:15:00Z,3.1,73.657,rising,1.0766,68.418,0.4000,corrected,\n"
-  with_tool(() => {
-    expect run_with_rating(example, feed) == CommandResult { stdout: header + rows }
+  with_rating(example_rating, () => {
+    expect run_feed(feed) == CommandResult { stdout: header + rows }
   })
 }
 
@@ -309,8 +287,8 @@ test "a line of 4,097 bytes is too long, whatever it holds" with scenarios {
   long = each("2020-01-05T06:15:00Z,3.1", "# gauge 4", "time,stage", "").pad_end(4097)
   rows = "2020-01-05T06:00:00Z,3,64.722,,,64.722,,uncorrected,first_reading\n"
     + "2020-01-05T06:30:00Z,3.2,77.738,rising,1.0765,72.216,0.4000,corrected,\n"
-  with_tool(() => {
-    run = run_with_rating(example, "2020-01-05T06:00:00Z,3\n{long}\n2020-01-05T06:30:00Z,3.2\n")
+  with_rating(example_rating, () => {
+    run = run_feed("2020-01-05T06:00:00Z,3\n{long}\n2020-01-05T06:30:00Z,3.2\n")
     expect run.exit_code == 1 and run.stdout == header + rows
     expect run.stderr.lines().size == 1 and run.stderr.starts_with("loopflow: line 2: {too_long}")
   })
@@ -319,7 +297,7 @@ test "a line of 4,097 bytes is too long, whatever it holds" with scenarios {
 test "a live line is reported once, as soon as it's too long" with scenarios {
   // The last of these bytes shows the fault. A CR may yet be the start of a CR LF.
   (waiting, last) = each(("", " "), ("\r", "\r"), ("\r", "x"))
-  with_tool(() => {
+  with_rating(round_rating, () => {
     process = start_command(usual)
     process.type_text("\u{feff}{"#".repeat(4096)}{waiting}")
     expect process.wait_for_exit(48h) is none and process.stderr() == ""
@@ -333,16 +311,16 @@ test "a live line is reported once, as soon as it's too long" with scenarios {
 }
 
 test "a rating's line may be of any length" with scenarios {
-  padded = example.replace("rising,4,", "{"#".repeat(5000)}\nrising,4,{" ".repeat(200_000)}")
-  with_tool(() => {
-    expect run_with_rating(padded, dated(["06:00:00Z,4"])) == CommandResult {
+  padded = example_rating.replace("rising,4,", "{"#".repeat(5000)}\nrising,4,{" ".repeat(200_000)}")
+  with_rating(padded, () => {
+    expect run_feed(dated(["06:00:00Z,4"])) == CommandResult {
       stdout: header + dated(["06:00:00Z,4,105.595,,,105.595,,uncorrected,first_reading"]),
     }
   })
 }
 
 test "a line that's still arriving is waited for" with scenarios {
-  with_tool(() => {
+  with_rating(round_rating, () => {
     process = start_command(usual)
     for piece in ["1999-03-01T06:00:00Z,3.", "85", "\r"] {
       process.type_text(piece)
@@ -364,8 +342,8 @@ test "noise between close readings isn't a correction, and still feeds the next 
     "06:00:01Z,3.01,65.087,rising,,65.087,36.0000,uncorrected,too_fast",
     "06:15:01Z,3.11,74.059,rising,1.0765,68.794,0.4000,corrected,",
   ])
-  with_tool(() => {
-    expect run_with_rating(example, feed) == CommandResult { stdout: header + rows }
+  with_rating(example_rating, () => {
+    expect run_feed(feed) == CommandResult { stdout: header + rows }
   })
 }
 
@@ -384,15 +362,9 @@ test "a correction is applied just inside its limits, and not just outside" with
     "09:00:00Z,3.48,83.337,,,83.337,,uncorrected,after_gap",
     "09:15:00Z,3,64.722,falling,,64.722,-1.9200,uncorrected,too_fast",
   ])
-  with_tool(() => {
-    expect run_with_rating(example, feed) == CommandResult { stdout: header + rows }
+  with_rating(example_rating, () => {
+    expect run_feed(feed) == CommandResult { stdout: header + rows }
   })
-}
-
-// Runs the command on the example's rating, with more options than the usual ones.
-fn run_example(options: Str, feed: Str) -> CommandResult {
-  write_file("rating", example)
-  run_command("{options} {usual}", input: feed)
 }
 
 test "a rate in the level band gets the steady flow" with scenarios {
@@ -408,8 +380,8 @@ test "a rate in the level band gets the steady flow" with scenarios {
     "07:00:00Z,1.005,10.036,falling,0.9951,10.086,-0.0240,corrected,",
     "07:15:00Z,1.005,10.086,level,1.0000,10.086,0.0000,corrected,",
   ])
-  with_tool(() => {
-    expect run_example("--level-band 0.02", feed) == CommandResult { stdout: header + rows }
+  with_rating(example_rating, () => {
+    expect run_feed(feed, "--level-band 0.02") == CommandResult { stdout: header + rows }
   })
 }
 
@@ -432,8 +404,8 @@ test "a spike and its return are both jumps, and a lasting step is one" with sce
     "08:45:00Z,4.5,128.842,,,128.842,,uncorrected,after_out_of_range",
     "09:00:00Z,4.4,114.154,falling,0.9204,124.033,-0.4000,corrected,",
   ])
-  with_tool(() => {
-    expect run_example("--max-jump 0.1", feed) == CommandResult { stdout: header + rows }
+  with_rating(example_rating, () => {
+    expect run_feed(feed, "--max-jump 0.1") == CommandResult { stdout: header + rows }
   })
 }
 
@@ -451,8 +423,8 @@ test "a rate is taken over the window, once half of it has passed" with scenario
     "06:05:00Z,3.035,70.214,rising,1.0638,66.004,0.3300,corrected,,1999-03-01T06:01:00Z",
     "06:06:00Z,3.033,70.136,rising,1.0638,65.930,0.3300,corrected,,1999-03-01T06:02:00Z",
   ])
-  with_tool(() => {
-    expect run_example("--window 4m", feed) == CommandResult { stdout: window_header + rows }
+  with_rating(example_rating, () => {
+    expect run_feed(feed, "--window 4m") == CommandResult { stdout: window_header + rows }
   })
 }
 
@@ -473,8 +445,8 @@ test "a window takes the nearest base among uneven readings" with scenarios {
     "08:00:00Z,2.8,57.568,,,57.568,,uncorrected,after_gap,",
     "08:09:59Z,2.85,59.329,,,59.329,,uncorrected,short_span,",
   ])
-  with_tool(() => {
-    expect run_example("--window 20m", feed) == CommandResult { stdout: window_header + rows }
+  with_rating(example_rating, () => {
+    expect run_feed(feed, "--window 20m") == CommandResult { stdout: window_header + rows }
   })
 }
 
@@ -496,8 +468,8 @@ test "a window passes over lines that are left out, and stops at a stretch's sta
     "06:52:00Z,3.79,96.381,,,96.381,,uncorrected,short_span,",
     "06:55:01Z,3.77,88.313,falling,0.9246,95.519,-0.3600,corrected,,1999-03-01T06:50:01Z",
   ])
-  with_tool(() => {
-    run = run_example("--window 10m", feed)
+  with_rating(example_rating, () => {
+    run = run_feed(feed, "--window 10m")
     expect run.exit_code == 1 and run.stdout == window_header + rows
     expect run.stderr.lines().size == 2 and run.stderr.contains("line 4")
   })
@@ -515,8 +487,8 @@ test "a row that's too fast shows its base, and can be one" with scenarios {
     "06:06:00Z,3.71,92.948,rising,,92.948,10.5000,uncorrected,too_fast,1999-03-01T06:02:00Z",
     "06:08:00Z,3.72,98.862,rising,1.0588,93.375,0.3000,corrected,,1999-03-01T06:04:00Z",
   ])
-  with_tool(() => {
-    expect run_example("--window 4m", feed) == CommandResult { stdout: window_header + rows }
+  with_rating(example_rating, () => {
+    expect run_feed(feed, "--window 4m") == CommandResult { stdout: window_header + rows }
   })
 }
 
@@ -539,10 +511,8 @@ test "a window, a level band and a limit on jumps work together" with scenarios 
     "06:09:00Z,3.046,71.753,rising,1.0805,66.409,0.4200,corrected,,1999-03-01T06:06:00Z",
     "06:10:00Z,3.055,73.087,rising,1.0951,66.742,0.5000,corrected,,1999-03-01T06:07:00Z",
   ])
-  with_tool(() => {
-    write_file("feed", "time,stage\n{feed}")
-    write_file("rating", example)
-    expect run_command("--window 3m --level-band 0.05 --max-jump 0.1 {usual} feed")
+  with_rating(example_rating, () => {
+    expect run_feed_file("time,stage\n{feed}", "--window 3m --level-band 0.05 --max-jump 0.1")
       == CommandResult { stdout: window_header + rows }
   })
 }
@@ -560,8 +530,8 @@ test "the reading after missing rows keeps its correction" with scenarios {
     "06:20:00Z,,,,,,,no_flow,missing",
     "06:25:00Z,3.01,62.431,falling,0.9592,65.087,-0.2000,corrected,",
   ])
-  with_tool(() => {
-    expect run_example("--missing -9999", feed) == CommandResult { stdout: header + rows }
+  with_rating(example_rating, () => {
+    expect run_feed(feed, "--missing -9999") == CommandResult { stdout: header + rows }
   })
 }
 
@@ -582,8 +552,8 @@ test "a window takes its base from the rows that have a stage" with scenarios {
     "06:07:00Z,3.05,71.171,rising,1.0693,66.557,0.3600,corrected,,1999-03-01T06:02:00Z",
     "06:08:00Z,3.07,74.904,rising,1.1130,67.299,0.6000,corrected,,1999-03-01T06:04:00Z",
   ])
-  with_tool(() => {
-    expect run_example("--window 4m --missing -9999", feed)
+  with_rating(example_rating, () => {
+    expect run_feed(feed, "--window 4m --missing -9999")
       == CommandResult { stdout: window_header + rows }
   })
 }
@@ -602,8 +572,8 @@ test "a jump is judged against the last row that has a stage" with scenarios {
     "06:05:00Z,,,,,,,no_flow,missing",
     "06:06:00Z,3.31,80.939,rising,1.0580,76.503,0.3000,corrected,",
   ])
-  with_tool(() => {
-    expect run_example("--max-jump 0.1 --missing -9999", feed)
+  with_rating(example_rating, () => {
+    expect run_feed(feed, "--max-jump 0.1 --missing -9999")
       == CommandResult { stdout: header + rows }
   })
 }
@@ -621,8 +591,8 @@ test "a missing row doesn't hide the feed's start, or a stage out of range" with
     "06:20:00Z,3.1,68.418,,,68.418,,uncorrected,after_out_of_range",
     "06:25:00Z,3.12,72.392,rising,1.0466,69.170,0.2400,corrected,",
   ])
-  with_tool(() => {
-    expect run_example("--missing -9999", feed) == CommandResult { stdout: header + rows }
+  with_rating(example_rating, () => {
+    expect run_feed(feed, "--missing -9999") == CommandResult { stdout: header + rows }
   })
 }
 
@@ -638,8 +608,8 @@ test "a code isn't a stage, even if it would be in range" with scenarios {
     "06:15:00Z,,,,,,,no_flow,missing",
     "06:20:00Z,3.02,65.453,level,1.0000,65.453,0.0000,corrected,",
   ])
-  with_tool(() => {
-    expect run_example("--missing 3", feed) == CommandResult { stdout: header + rows }
+  with_rating(example_rating, () => {
+    expect run_feed(feed, "--missing 3") == CommandResult { stdout: header + rows }
   })
 }
 
@@ -653,8 +623,8 @@ test "a missing row's time counts like any row's" with scenarios {
     "06:10:00Z,,,,,,,no_flow,missing",
     "06:15:00Z,3.06,70.053,rising,1.0467,66.927,0.2400,corrected,",
   ])
-  with_tool(() => {
-    expect run_example("--missing -9999", feed) == CommandResult {
+  with_rating(example_rating, () => {
+    expect run_feed(feed, "--missing -9999") == CommandResult {
       exit_code: 1,
       stdout: header + rows,
       stderr: """
@@ -675,8 +645,8 @@ test "without --missing, a code is a stage out of range" with scenarios {
     "06:10:00Z,3.06,66.927,,,66.927,,uncorrected,after_out_of_range",
     "06:15:00Z,3.08,70.828,rising,1.0466,67.671,0.2400,corrected,",
   ])
-  with_tool(() => {
-    expect run_example("", feed) == CommandResult { stdout: header + rows }
+  with_rating(example_rating, () => {
+    expect run_feed(feed) == CommandResult { stdout: header + rows }
   })
 }
 
@@ -696,9 +666,8 @@ test "missing rows don't fill a gap" with scenarios {
     "07:35:00Z,,,,,,,no_flow,missing",
     "07:55:00Z,3,100.000,,,100.000,,uncorrected,after_gap",
   ])
-  with_tool(() => {
-    expect run_command("--missing -9999 {usual}", input: feed)
-      == CommandResult { stdout: header + rows }
+  with_rating(round_rating, () => {
+    expect run_feed(feed, "--missing -9999") == CommandResult { stdout: header + rows }
   })
 }
 
@@ -711,16 +680,16 @@ test "a code matches the same number however it's written, and no other" with sc
     ("-9999", "9999", "9999,,,,,,no_flow,out_of_range"),
   )
 
-  with_tool(() => {
-    expect run_example("--missing {code}", dated(["06:00:00Z,{stage}"]))
+  with_rating(example_rating, () => {
+    expect run_feed(dated(["06:00:00Z,{stage}"]), "--missing {code}")
       == CommandResult { stdout: header + dated(["06:00:00Z,{row}"]) }
   })
 }
 
 test "a code that's from the future or torn is left out, and shuts nothing out" with scenarios {
   feed = "9999-01-01T00:00:00Z,-9999\n" + dated(["06:00:00Z,3"]) + "1999-03-01T06:05:00Z,-9999"
-  with_tool(() => {
-    run = run_command("--missing -9999 {usual}", input: feed)
+  with_rating(round_rating, () => {
+    run = run_feed(feed, "--missing -9999")
     expect run.exit_code == 1 and run.stderr.lines().size == 2
     expect run.stdout
       == header + dated(["06:00:00Z,3,100.000,,,100.000,,uncorrected,first_reading"])
@@ -730,7 +699,7 @@ test "a code that's from the future or torn is left out, and shuts nothing out" 
 }
 
 test "a missing row is written at once, without the model" with scenarios {
-  with_tool(() => {
+  with_rating(round_rating, () => {
     process = start_command("--missing 3 {usual}")
     process.type_text(dated(["06:00:00Z,3"]))
     expect becomes_true(1s, () => process.stdout().ends_with("no_flow,missing\n"))
@@ -742,8 +711,8 @@ test "a missing row is written at once, without the model" with scenarios {
 }
 
 fn expect_refused(option: Str, value: Str) {
-  with_tool(() => {
-    run = run_example("{option} {value}", dated(["06:00:00Z,3"]))
+  with_rating(example_rating, () => {
+    run = run_feed(dated(["06:00:00Z,3"]), "{option} {value}")
     expect run.exit_code == 2 and run.stdout == "" and run.stderr.contains(option)
   })
 }
@@ -776,7 +745,7 @@ test "an option that's given twice is refused by name" with scenarios {
   )
 
   feed = dated(["06:00:00Z,3", "06:05:00Z,-9999", "06:10:00Z,3.06"])
-  with_tool(() => {
+  with_rating(round_rating, () => {
     run = run_command(arguments, input: feed)
     expect run.exit_code == 2 and run.stdout == ""
     expect run.stderr.contains("{option} was given twice")
@@ -784,7 +753,7 @@ test "an option that's given twice is refused by name" with scenarios {
 }
 
 test "it stops when the record can't be written" with scenarios {
-  with_tool(() => {
+  with_rating(round_rating, () => {
     process = start_command(usual)
     process.close_output()
     process.type_text(dated(["06:00:00Z,3"]))
@@ -836,9 +805,8 @@ fn Gauge.expect_record(self, samples: [Sample]) {
     if line.size <= 4096 and kept.all(earlier => earlier.0 < now) { kept.push((now, sample.depth)) }
   }
 
-  with_tool(() => {
-    write_file("straight", @rating())
-    run = run_command("{@options()} straight", input: feed)
+  with_rating(@rating(), () => {
+    run = run_command("{@options()} rating", input: feed)
     expect run.exit_code == if kept.size == samples.size { 0 } else { 1 }
     expect run.stderr.lines().size == samples.size - kept.size
     rows = run.stdout.lines()
@@ -1056,17 +1024,16 @@ test "wherever a feed stops, its rows are those of the lines that were ended" (
   last: Kind,
   lost_bytes: u8,
 ) with scenarios {
-  (mark, source) = (each("", "\u{feff}"), each("", "feed"))
+  (mark, is_file) = (each("", "\u{feff}"), each(false, true))
   var ended: Text = mark
   for minute, line in lines { ended.add(line.0.line(minute) + line.1.text) }
   whole = last.line(lines.size) + "\r"
   torn = whole[..whole.size - Int(lost_bytes) % (whole.size + 1)]
 
-  with_tool(() => {
+  with_rating(round_rating, () => {
     var runs = List<CommandResult>()
     for feed in [ended, ended + torn] {
-      write_file("feed", feed)
-      runs.push(run_command("{usual} {source}", input: if source == "" { feed } else { "" }))
+      runs.push(if is_file { run_feed_file(feed) } else { run_feed(feed) })
     }
 
     (before, after) = (runs[0], runs[1])
@@ -1199,9 +1166,8 @@ test "each line gets its row or report as soon as it's due, however the bytes ar
     (ends[Int(line) % ends.size] - Int(back) % 40).clamp(0, feed.size)
   })
 
-  with_tool(() => {
-    write_file("feed", feed)
-    whole = run_command("{usual} feed")
+  with_rating(round_rating, () => {
+    whole = run_feed_file(feed)
     due = fates_due(feed, is_closed: true)
     expect fates_shown(whole.stdout, whole.stderr) == due
     expect whole.exit_code == if due.all(((_, fate)) => fate is :row) { 0 } else { 1 }
