@@ -2,7 +2,7 @@
 import time
 import server/scenarios { CommandResult, becomes_true, run_command, start_command, write_file }
 import ./runs/harness {
-  dated, example_rating, header, round_rating, run_feed, run_feed_file, usual, window_header,
+  dated, day, example_rating, header, round_rating, run_feed, run_feed_file, usual, window_header,
   with_rating,
 }
 
@@ -37,9 +37,9 @@ test "a bad, repeated or late line is reported, and has no effect on the rest" w
         "08:00:00Z,3,50.000,falling,0.5000,100.000,-1.0000,corrected,",
       ]),
       stderr: """
-        loopflow: line 2: left out: a reading with this time has been written: "1999-03-01T06:00:00Z,4"
-        loopflow: line 3: left out: a later reading has been written: "1999-03-01T05:00:00Z,2"
-        loopflow: line 4: left out: the stage isn't a number: "1999-03-01T06:10:00Z,"
+        loopflow: line 2: left out: a reading with this time has been written: "{day}T06:00:00Z,4"
+        loopflow: line 3: left out: a later reading has been written: "{day}T05:00:00Z,2"
+        loopflow: line 4: left out: the stage isn't a number: "{day}T06:10:00Z,"
 
         """,
     }
@@ -74,7 +74,7 @@ test "a flow that's lost to the model is reported, and the run goes on" with sce
         loopflow: the model failed at stage 3 (attempt 1 of 3)
         loopflow: the model failed at stage 3 (attempt 2 of 3)
         loopflow: the model failed at stage 3 (attempt 3 of 3)
-        loopflow: line 1: no flow: the model failed: "1999-03-01T06:00:00Z,3"
+        loopflow: line 1: no flow: the model failed: "{day}T06:00:00Z,3"
 
         """,
     }
@@ -168,11 +168,11 @@ test "a rating may have scatter, and one flow that's exactly twice another" with
 
 test "a torn last line on standard input is left out" with scenarios {
   with_rating(example_rating, () => {
-    feed = dated(["06:00:00Z,3.8"]) + "1999-03-01T06:15:00Z,3."
+    feed = dated(["06:00:00Z,3.8"]) + "{day}T06:15:00Z,3."
     expect run_feed(feed) == CommandResult {
       exit_code: 1,
       stdout: header + dated(["06:00:00Z,3.8,96.813,,,96.813,,uncorrected,first_reading"]),
-      stderr: "loopflow: line 2: left out: it has no line ending: \"1999-03-01T06:15:00Z,3.\"\n",
+      stderr: "loopflow: line 2: left out: it has no line ending: \"{day}T06:15:00Z,3.\"\n",
     }
   })
 }
@@ -195,7 +195,7 @@ test "a torn line that's ended later is a reading, which --max-jump marks" with 
 test "a CR alone doesn't end a file's last line" with scenarios {
   with_rating(example_rating, () => {
     ended = dated(["06:00:00Z,3.8\r", "06:15:00Z,3.85\r"])
-    run = run_feed_file("time,stage\r\n{ended}1999-03-01T06:30:00Z,3.9\r")
+    run = run_feed_file("time,stage\r\n{ended}{day}T06:30:00Z,3.9\r")
     expect run.exit_code == 1
     expect run.stderr.starts_with("loopflow: line 4: left out: it has no line ending: ")
     expect run.stdout
@@ -207,17 +207,16 @@ test "a CR alone doesn't end a file's last line" with scenarios {
 }
 
 test "each file of a rotated feed may begin with a byte-order mark" with scenarios {
-  feed = "\u{feff}time,stage\r\n2020-01-05T06:00:00Z,3\r\n"
-    + "\u{feff}time,stage\r\n2020-01-05T06:15:00Z,3.1\r\n"
-    + "\u{feff}2020-01-05T06:30:00Z,3.2\n"
-    + "\u{feff}# rotated\n2020-01-05T06:45:00Z,3.3\n"
-  rows = """
-    2020-01-05T06:00:00Z,3,64.722,,,64.722,,uncorrected,first_reading
-    2020-01-05T06:15:00Z,3.1,73.657,rising,1.0766,68.418,0.4000,corrected,
-    2020-01-05T06:30:00Z,3.2,77.738,rising,1.0765,72.216,0.4000,corrected,
-    2020-01-05T06:45:00Z,3.3,81.938,rising,1.0766,76.109,0.4000,corrected,
-
-    """
+  feed = "\u{feff}time,stage\r\n{day}T06:00:00Z,3\r\n"
+    + "\u{feff}time,stage\r\n{day}T06:15:00Z,3.1\r\n"
+    + "\u{feff}{day}T06:30:00Z,3.2\n"
+    + "\u{feff}# rotated\n{day}T06:45:00Z,3.3\n"
+  rows = dated([
+    "06:00:00Z,3,64.722,,,64.722,,uncorrected,first_reading",
+    "06:15:00Z,3.1,73.657,rising,1.0766,68.418,0.4000,corrected,",
+    "06:30:00Z,3.2,77.738,rising,1.0765,72.216,0.4000,corrected,",
+    "06:45:00Z,3.3,81.938,rising,1.0766,76.109,0.4000,corrected,",
+  ])
   with_rating(example_rating, () => {
     expect run_feed(feed) == CommandResult { stdout: header + rows }
   })
@@ -227,22 +226,23 @@ const cr_inside = "left out: it has a CR inside it: "
 
 test "a feed with CR alone for endings is reported, even after a comment" with scenarios {
   with_rating(example_rating, () => {
-    run = run_feed("# logger\r2020-01-05T06:00:00Z,3\r2020-01-05T06:15:00Z,3.1\r")
+    run = run_feed("# logger\r{day}T06:00:00Z,3\r{day}T06:15:00Z,3.1\r")
     expect run.exit_code == 1 and run.stdout == header and run.stderr.lines().size == 1
     expect run.stderr.starts_with("loopflow: line 1: {cr_inside}\"# logger")
   })
 }
 
 test "a reading that shares a line with a comment is reported" with scenarios {
-  feed = "time,stage\n2020-01-05T06:00:00Z,3\n"
-    + "# battery low\r2020-01-05T06:15:00Z,3.1\n2020-01-05T06:30:00Z,3.2\n"
+  feed =
+    "time,stage\n{day}T06:00:00Z,3\n" + "# battery low\r{day}T06:15:00Z,3.1\n{day}T06:30:00Z,3.2\n"
   with_rating(example_rating, () => {
     expect run_feed_file(feed) == CommandResult {
       exit_code: 1,
-      stdout: header
-        + "2020-01-05T06:00:00Z,3,64.722,,,64.722,,uncorrected,first_reading\n"
-        + "2020-01-05T06:30:00Z,3.2,77.738,rising,1.0765,72.216,0.4000,corrected,\n",
-      stderr: "loopflow: line 3: {cr_inside}\"# battery low\\x0d2020-01-05T06:15:00Z,3.1\"\n",
+      stdout: header + dated([
+        "06:00:00Z,3,64.722,,,64.722,,uncorrected,first_reading",
+        "06:30:00Z,3.2,77.738,rising,1.0765,72.216,0.4000,corrected,",
+      ]),
+      stderr: "loopflow: line 3: {cr_inside}\"# battery low\\x0d{day}T06:15:00Z,3.1\"\n",
     }
   })
 }
@@ -250,12 +250,12 @@ test "a reading that shares a line with a comment is reported" with scenarios {
 test "a live line is reported once, as soon as text follows its CR" with scenarios {
   with_rating(round_rating, () => {
     process = start_command(usual)
-    process.type_text("1999-03-01T06:00:00Z,3\r ")
+    process.type_text("{day}T06:00:00Z,3\r ")
     expect process.wait_for_exit(48h) is none and process.stderr() == ""
 
-    process.type_text("1")
+    process.type_text(day[..1])
     expect becomes_true(1s, () => process.stderr().starts_with("loopflow: line 1: {cr_inside}"))
-    process.type_text("999-03-01T06:15:00Z,3\rmore\n" + dated(["06:30:00Z,3"]))
+    process.type_text("{day[1..]}T06:15:00Z,3\rmore\n" + dated(["06:30:00Z,3"]))
     process.close_input()
     expect process.wait_for_exit(1s) == 1 and process.stderr().lines().size == 1
     expect process.stdout()
@@ -266,7 +266,7 @@ test "a live line is reported once, as soon as text follows its CR" with scenari
 test "a rating with a point after a comment's CR gives no record" with scenarios {
   hidden = example_rating.replace("rising,4,", "# gauged in March\rrising,4,")
   with_rating(hidden, () => {
-    expect run_feed("2020-01-05T06:00:00Z,4\n")
+    expect run_feed(dated(["06:00:00Z,4"]))
       == CommandResult { exit_code: 2, stderr: "loopflow: rating: line 7: it has a CR inside it\n" }
   })
 }
@@ -274,21 +274,25 @@ test "a rating with a point after a comment's CR gives no record" with scenarios
 const too_long = "left out: it's too long: "
 
 test "a line of 4,096 bytes is read, whatever is around it" with scenarios {
-  longest = each("", "\u{feff}") + "2020-01-05T06:15:00Z,3.1".pad_end(4096)
-  feed = "# logger\r\r\n\r2020-01-05T06:00:00Z,3\r \r\n{longest}{each("\r\n", "\n")}# end\r"
-  rows = "2020-01-05T06:00:00Z,3,64.722,,,64.722,,uncorrected,first_reading\n"
-    + "2020-01-05T06:15:00Z,3.1,73.657,rising,1.0766,68.418,0.4000,corrected,\n"
+  longest = each("", "\u{feff}") + "{day}T06:15:00Z,3.1".pad_end(4096)
+  feed = "# logger\r\r\n\r{day}T06:00:00Z,3\r \r\n{longest}{each("\r\n", "\n")}# end\r"
+  rows = dated([
+    "06:00:00Z,3,64.722,,,64.722,,uncorrected,first_reading",
+    "06:15:00Z,3.1,73.657,rising,1.0766,68.418,0.4000,corrected,",
+  ])
   with_rating(example_rating, () => {
     expect run_feed(feed) == CommandResult { stdout: header + rows }
   })
 }
 
 test "a line of 4,097 bytes is too long, whatever it holds" with scenarios {
-  long = each("2020-01-05T06:15:00Z,3.1", "# gauge 4", "time,stage", "").pad_end(4097)
-  rows = "2020-01-05T06:00:00Z,3,64.722,,,64.722,,uncorrected,first_reading\n"
-    + "2020-01-05T06:30:00Z,3.2,77.738,rising,1.0765,72.216,0.4000,corrected,\n"
+  long = each("{day}T06:15:00Z,3.1", "# gauge 4", "time,stage", "").pad_end(4097)
+  rows = dated([
+    "06:00:00Z,3,64.722,,,64.722,,uncorrected,first_reading",
+    "06:30:00Z,3.2,77.738,rising,1.0765,72.216,0.4000,corrected,",
+  ])
   with_rating(example_rating, () => {
-    run = run_feed("2020-01-05T06:00:00Z,3\n{long}\n2020-01-05T06:30:00Z,3.2\n")
+    run = run_feed("{day}T06:00:00Z,3\n{long}\n{day}T06:30:00Z,3.2\n")
     expect run.exit_code == 1 and run.stdout == header + rows
     expect run.stderr.lines().size == 1 and run.stderr.starts_with("loopflow: line 2: {too_long}")
   })
@@ -322,7 +326,7 @@ test "a rating's line may be of any length" with scenarios {
 test "a line that's still arriving is waited for" with scenarios {
   with_rating(round_rating, () => {
     process = start_command(usual)
-    for piece in ["1999-03-01T06:00:00Z,3.", "85", "\r"] {
+    for piece in ["{day}T06:00:00Z,3.", "85", "\r"] {
       process.type_text(piece)
       expect process.wait_for_exit(48h) is none and process.stdout() == header
     }
@@ -417,11 +421,11 @@ test "a rate is taken over the window, once half of it has passed" with scenario
   rows = dated([
     "06:00:00Z,3,64.722,,,64.722,,uncorrected,first_reading,",
     "06:01:00Z,3.013,65.196,,,65.196,,uncorrected,short_span,",
-    "06:02:00Z,3.011,69.285,rising,1.0639,65.123,0.3300,corrected,,1999-03-01T06:00:00Z",
-    "06:03:00Z,3.024,71.609,rising,1.0916,65.599,0.4800,corrected,,1999-03-01T06:00:00Z",
-    "06:04:00Z,3.021,69.486,rising,1.0610,65.489,0.3150,corrected,,1999-03-01T06:00:00Z",
-    "06:05:00Z,3.035,70.214,rising,1.0638,66.004,0.3300,corrected,,1999-03-01T06:01:00Z",
-    "06:06:00Z,3.033,70.136,rising,1.0638,65.930,0.3300,corrected,,1999-03-01T06:02:00Z",
+    "06:02:00Z,3.011,69.285,rising,1.0639,65.123,0.3300,corrected,,{day}T06:00:00Z",
+    "06:03:00Z,3.024,71.609,rising,1.0916,65.599,0.4800,corrected,,{day}T06:00:00Z",
+    "06:04:00Z,3.021,69.486,rising,1.0610,65.489,0.3150,corrected,,{day}T06:00:00Z",
+    "06:05:00Z,3.035,70.214,rising,1.0638,66.004,0.3300,corrected,,{day}T06:01:00Z",
+    "06:06:00Z,3.033,70.136,rising,1.0638,65.930,0.3300,corrected,,{day}T06:02:00Z",
   ])
   with_rating(example_rating, () => {
     expect run_feed(feed, "--window 4m") == CommandResult { stdout: window_header + rows }
@@ -436,11 +440,11 @@ test "a window takes the nearest base among uneven readings" with scenarios {
   ])
   rows = dated([
     "06:00:00Z,2,32.492,,,32.492,,uncorrected,first_reading,",
-    "06:10:00Z,2.06,36.530,rising,1.0698,34.146,0.3600,corrected,,1999-03-01T06:00:00Z",
-    "06:25:00Z,2.2,41.705,rising,1.0931,38.154,0.4800,corrected,,1999-03-01T06:00:00Z",
-    "06:30:00Z,2.25,43.999,rising,1.1101,39.636,0.5700,corrected,,1999-03-01T06:10:00Z",
-    "06:56:00Z,2.4,47.282,rising,1.0688,44.238,0.3462,corrected,,1999-03-01T06:30:00Z",
-    "07:00:00Z,2.43,48.419,rising,1.0716,45.185,0.3600,corrected,,1999-03-01T06:30:00Z",
+    "06:10:00Z,2.06,36.530,rising,1.0698,34.146,0.3600,corrected,,{day}T06:00:00Z",
+    "06:25:00Z,2.2,41.705,rising,1.0931,38.154,0.4800,corrected,,{day}T06:00:00Z",
+    "06:30:00Z,2.25,43.999,rising,1.1101,39.636,0.5700,corrected,,{day}T06:10:00Z",
+    "06:56:00Z,2.4,47.282,rising,1.0688,44.238,0.3462,corrected,,{day}T06:30:00Z",
+    "07:00:00Z,2.43,48.419,rising,1.0716,45.185,0.3600,corrected,,{day}T06:30:00Z",
     "07:00:01Z,2.44,45.503,,,45.503,,uncorrected,short_span,",
     "08:00:00Z,2.8,57.568,,,57.568,,uncorrected,after_gap,",
     "08:09:59Z,2.85,59.329,,,59.329,,uncorrected,short_span,",
@@ -458,15 +462,15 @@ test "a window passes over lines that are left out, and stops at a stretch's sta
   ])
   rows = dated([
     "06:00:00Z,4,105.595,,,105.595,,uncorrected,first_reading,",
-    "06:05:00Z,3.98,99.562,falling,0.9509,104.706,-0.2400,corrected,,1999-03-01T06:00:00Z",
-    "06:10:00Z,3.95,96.969,falling,0.9380,103.376,-0.3000,corrected,,1999-03-01T06:00:00Z",
+    "06:05:00Z,3.98,99.562,falling,0.9509,104.706,-0.2400,corrected,,{day}T06:00:00Z",
+    "06:10:00Z,3.95,96.969,falling,0.9380,103.376,-0.3000,corrected,,{day}T06:00:00Z",
     "06:12:00Z,-9999,,,,,,no_flow,out_of_range,",
     "06:15:00Z,3.93,102.493,,,102.493,,uncorrected,after_out_of_range,",
     "06:18:00Z,3.92,102.052,,,102.052,,uncorrected,short_span,",
-    "06:20:00Z,3.9,93.570,falling,0.9249,101.172,-0.3600,corrected,,1999-03-01T06:15:00Z",
+    "06:20:00Z,3.9,93.570,falling,0.9249,101.172,-0.3600,corrected,,{day}T06:15:00Z",
     "06:50:01Z,3.8,96.813,,,96.813,,uncorrected,after_gap,",
     "06:52:00Z,3.79,96.381,,,96.381,,uncorrected,short_span,",
-    "06:55:01Z,3.77,88.313,falling,0.9246,95.519,-0.3600,corrected,,1999-03-01T06:50:01Z",
+    "06:55:01Z,3.77,88.313,falling,0.9246,95.519,-0.3600,corrected,,{day}T06:50:01Z",
   ])
   with_rating(example_rating, () => {
     run = run_feed(feed, "--window 10m")
@@ -482,10 +486,10 @@ test "a row that's too fast shows its base, and can be one" with scenarios {
   ])
   rows = dated([
     "06:00:00Z,3,64.722,,,64.722,,uncorrected,first_reading,",
-    "06:02:00Z,3.01,68.878,rising,1.0583,65.087,0.3000,corrected,,1999-03-01T06:00:00Z",
-    "06:04:00Z,3.7,92.522,rising,,92.522,10.5000,uncorrected,too_fast,1999-03-01T06:00:00Z",
-    "06:06:00Z,3.71,92.948,rising,,92.948,10.5000,uncorrected,too_fast,1999-03-01T06:02:00Z",
-    "06:08:00Z,3.72,98.862,rising,1.0588,93.375,0.3000,corrected,,1999-03-01T06:04:00Z",
+    "06:02:00Z,3.01,68.878,rising,1.0583,65.087,0.3000,corrected,,{day}T06:00:00Z",
+    "06:04:00Z,3.7,92.522,rising,,92.522,10.5000,uncorrected,too_fast,{day}T06:00:00Z",
+    "06:06:00Z,3.71,92.948,rising,,92.948,10.5000,uncorrected,too_fast,{day}T06:02:00Z",
+    "06:08:00Z,3.72,98.862,rising,1.0588,93.375,0.3000,corrected,,{day}T06:04:00Z",
   ])
   with_rating(example_rating, () => {
     expect run_feed(feed, "--window 4m") == CommandResult { stdout: window_header + rows }
@@ -501,15 +505,15 @@ test "a window, a level band and a limit on jumps work together" with scenarios 
   rows = dated([
     "06:00:00Z,3,64.722,,,64.722,,uncorrected,first_reading,",
     "06:01:00Z,3.004,64.868,,,64.868,,uncorrected,short_span,",
-    "06:02:00Z,3.001,64.758,level,1.0000,64.758,0.0300,corrected,,1999-03-01T06:00:00Z",
-    "06:03:00Z,3.002,64.795,level,1.0000,64.795,0.0400,corrected,,1999-03-01T06:00:00Z",
-    "06:04:00Z,3.012,67.211,rising,1.0315,65.160,0.1600,corrected,,1999-03-01T06:01:00Z",
+    "06:02:00Z,3.001,64.758,level,1.0000,64.758,0.0300,corrected,,{day}T06:00:00Z",
+    "06:03:00Z,3.002,64.795,level,1.0000,64.795,0.0400,corrected,,{day}T06:00:00Z",
+    "06:04:00Z,3.012,67.211,rising,1.0315,65.160,0.1600,corrected,,{day}T06:01:00Z",
     "06:05:00Z,3.32,76.898,,,76.898,,uncorrected,jump,",
     "06:06:00Z,3.025,65.636,,,65.636,,uncorrected,jump,",
     "06:07:00Z,3.03,65.820,,,65.820,,uncorrected,short_span,",
-    "06:08:00Z,3.041,72.285,rising,1.0915,66.225,0.4800,corrected,,1999-03-01T06:06:00Z",
-    "06:09:00Z,3.046,71.753,rising,1.0805,66.409,0.4200,corrected,,1999-03-01T06:06:00Z",
-    "06:10:00Z,3.055,73.087,rising,1.0951,66.742,0.5000,corrected,,1999-03-01T06:07:00Z",
+    "06:08:00Z,3.041,72.285,rising,1.0915,66.225,0.4800,corrected,,{day}T06:06:00Z",
+    "06:09:00Z,3.046,71.753,rising,1.0805,66.409,0.4200,corrected,,{day}T06:06:00Z",
+    "06:10:00Z,3.055,73.087,rising,1.0951,66.742,0.5000,corrected,,{day}T06:07:00Z",
   ])
   with_rating(example_rating, () => {
     expect run_feed_file("time,stage\n{feed}", "--window 3m --level-band 0.05 --max-jump 0.1")
@@ -544,13 +548,13 @@ test "a window takes its base from the rows that have a stage" with scenarios {
   rows = dated([
     "06:00:00Z,3,64.722,,,64.722,,uncorrected,first_reading,",
     "06:01:00Z,3.01,65.087,,,65.087,,uncorrected,short_span,",
-    "06:02:00Z,3.02,72.873,rising,1.1134,65.453,0.6000,corrected,,1999-03-01T06:00:00Z",
+    "06:02:00Z,3.02,72.873,rising,1.1134,65.453,0.6000,corrected,,{day}T06:00:00Z",
     "06:03:00Z,,,,,,,no_flow,missing,",
-    "06:04:00Z,3.03,71.485,rising,1.0861,65.820,0.4500,corrected,,1999-03-01T06:00:00Z",
-    "06:05:00Z,3.04,71.881,rising,1.0860,66.188,0.4500,corrected,,1999-03-01T06:01:00Z",
+    "06:04:00Z,3.03,71.485,rising,1.0861,65.820,0.4500,corrected,,{day}T06:00:00Z",
+    "06:05:00Z,3.04,71.881,rising,1.0860,66.188,0.4500,corrected,,{day}T06:01:00Z",
     "06:06:00Z,,,,,,,no_flow,missing,",
-    "06:07:00Z,3.05,71.171,rising,1.0693,66.557,0.3600,corrected,,1999-03-01T06:02:00Z",
-    "06:08:00Z,3.07,74.904,rising,1.1130,67.299,0.6000,corrected,,1999-03-01T06:04:00Z",
+    "06:07:00Z,3.05,71.171,rising,1.0693,66.557,0.3600,corrected,,{day}T06:02:00Z",
+    "06:08:00Z,3.07,74.904,rising,1.1130,67.299,0.6000,corrected,,{day}T06:04:00Z",
   ])
   with_rating(example_rating, () => {
     expect run_feed(feed, "--window 4m --missing -9999")
@@ -628,9 +632,9 @@ test "a missing row's time counts like any row's" with scenarios {
       exit_code: 1,
       stdout: header + rows,
       stderr: """
-        loopflow: line 2: left out: a reading with this time has been written: "1999-03-01T06:00:00Z,-9999"
-        loopflow: line 4: left out: a reading with this time has been written: "1999-03-01T06:10:00Z,3.05"
-        loopflow: line 5: left out: a later reading has been written: "1999-03-01T06:05:00Z,3.02"
+        loopflow: line 2: left out: a reading with this time has been written: "{day}T06:00:00Z,-9999"
+        loopflow: line 4: left out: a reading with this time has been written: "{day}T06:10:00Z,3.05"
+        loopflow: line 5: left out: a later reading has been written: "{day}T06:05:00Z,3.02"
 
         """,
     }
@@ -687,7 +691,7 @@ test "a code matches the same number however it's written, and no other" with sc
 }
 
 test "a code that's from the future or torn is left out, and shuts nothing out" with scenarios {
-  feed = "9999-01-01T00:00:00Z,-9999\n" + dated(["06:00:00Z,3"]) + "1999-03-01T06:05:00Z,-9999"
+  feed = "9999-01-01T00:00:00Z,-9999\n" + dated(["06:00:00Z,3"]) + "{day}T06:05:00Z,-9999"
   with_rating(round_rating, () => {
     run = run_feed(feed, "--missing -9999")
     expect run.exit_code == 1 and run.stderr.lines().size == 2

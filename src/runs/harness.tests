@@ -11,6 +11,9 @@ pub const round_rating = "rising,1,12.5,0.75\nrising,3,125,0.75\nrising,5,250,0.
 
 pub const usual = "--gap-limit 30m rating"
 
+// The date of every feed that's written out. It's before the simulated clock's.
+pub const day = "2020-01-05"
+
 pub const header = "time,stage,flow,limb,correction,steady_flow,rate,status,reason\n"
 
 pub const window_header =
@@ -32,5 +35,5 @@ pub fn run_feed_file(feed: [u8], options: Str = "") -> CommandResult {
   run_command("{options} {usual} feed")
 }
 
-// Puts a date in front of each line, which begins with a time of day.
-pub fn dated(lines: [Str]) -> Text { lines.map(line => "1999-03-01T{line}\n").join("") }
+// Puts `day` in front of each line, which begins with a time of day.
+pub fn dated(lines: [Str]) -> Text { lines.map(line => "{day}T{line}\n").join("") }
