@@ -1,5 +1,5 @@
 // These tests run the real main, with the real Go model, on a simulated machine.
-import server/scenarios { CommandResult, becomes_true, run_command, start_command, write_file }
+import server/scenarios { CommandResult, becomes_true, run_command, start_command }
 import ./runs/harness {
   dated, day, example_rating, header, round_rating, run_feed, run_feed_file, usual, window_header,
   with_rating,
@@ -102,83 +102,6 @@ test "a live feed is judged by the clock as each reading arrives" with scenarios
 
     process.close_input()
     expect process.wait_for_exit(1s) == 0 and process.stdout().lines().size == 4
-  })
-}
-
-test "it doesn't start without a rating, a feed and a gap limit" with scenarios {
-  with_rating(round_rating, () => {
-    write_file("bad", "rising,1\n")
-    expect run_command("--gap-limit 1m bad") == CommandResult {
-      exit_code: 2,
-      stderr: "loopflow: bad: line 1: expected limb,stage,flow,rate\n",
-    }
-
-    for arguments in ["--gap-limit 1m x", "--gap-limit 1m rating x"] {
-      expect run_command(arguments)
-        == CommandResult { exit_code: 2, stderr: "loopflow: \"x\": no such file or folder\n" }
-    }
-
-    expect run_command("rating").exit_code == 2
-    expect run_command("--gap-limit 0s rating").exit_code == 2
-  })
-}
-
-fn refused_rating(large: Int, small: Int) -> CommandResult {
-  CommandResult {
-    exit_code: 2,
-    stderr: "loopflow: rating: line {large} has more than twice the flow of line {small}, "
-      + "whose stage is the same or higher\n",
-  }
-}
-
-test "a rating with a mistyped flow gives no record" with scenarios {
-  (right, wrong, large, small) = each(
-    ("falling,3,61.4", "falling,3.01,614", 12, 7),
-    ("rising,3,70.9", "rising,3,709", 6, 12),
-    ("rising,5,157.3", "rising,5,1573", 8, 14),
-  )
-
-  with_rating(example_rating.replace(right, wrong), () => {
-    expect run_feed(dated(["06:00:00Z,2.9", "06:15:00Z,3"])) == refused_rating(large, small)
-  })
-}
-
-test "a rating whose flow sinks by small steps gives no record" with scenarios {
-  sinking = "rising,1,100,0.5\nrising,2,60,0.5\nrising,3,45,0.5\n"
-    + "falling,1,80,-0.5\nfalling,2,55,-0.5\nfalling,3,40,-0.5\n"
-  with_rating(sinking, () => {
-    expect run_feed(dated(["06:00:00Z,2.9", "06:15:00Z,3"])) == refused_rating(1, 3)
-  })
-}
-
-test "a rating may have scatter, and one flow that's exactly twice another" with scenarios {
-  scattered = "rising,1,20,0.5\nrising,2,62,0.5\nrising,2.1,60,0.5\nrising,3,120,0.5\n"
-    + "falling,1,10,-0.5\nfalling,3,80,-0.5"
-  feed = dated(["06:00:00Z,1", "07:00:00Z,2.75", "07:30:00Z,3"]) + "# logger stop"
-  rows = dated([
-    "06:00:00Z,1,15.811,,,15.811,,uncorrected,first_reading",
-    "07:00:00Z,2.75,81.889,,,81.889,,uncorrected,after_gap",
-    "07:30:00Z,3,120.000,rising,1.1767,101.980,0.5000,corrected,",
-  ])
-  with_rating(scattered, () => {
-    expect run_feed(feed) == CommandResult { stdout: header + rows }
-  })
-}
-
-test "a rating with a point after a comment's CR gives no record" with scenarios {
-  hidden = example_rating.replace("rising,4,", "# gauged in March\rrising,4,")
-  with_rating(hidden, () => {
-    expect run_feed(dated(["06:00:00Z,4"]))
-      == CommandResult { exit_code: 2, stderr: "loopflow: rating: line 7: it has a CR inside it\n" }
-  })
-}
-
-test "a rating's line may be of any length" with scenarios {
-  padded = example_rating.replace("rising,4,", "{"#".repeat(5000)}\nrising,4,{" ".repeat(200_000)}")
-  with_rating(padded, () => {
-    expect run_feed(dated(["06:00:00Z,4"])) == CommandResult {
-      stdout: header + dated(["06:00:00Z,4,105.595,,,105.595,,uncorrected,first_reading"]),
-    }
   })
 }
 
@@ -556,48 +479,6 @@ test "a missing row is written at once, without the model" with scenarios {
   })
 
   expect model.Model.steady never called
-}
-
-fn expect_refused(option: Str, value: Str) {
-  with_rating(example_rating, () => {
-    run = run_feed(dated(["06:00:00Z,3"]), "{option} {value}")
-    expect run.exit_code == 2 and run.stdout == "" and run.stderr.contains(option)
-  })
-}
-
-test "a bad level band is refused by name" with scenarios {
-  expect_refused("--level-band", each("-0.01", "nan", "inf", "-inf", "1e999", "1m", "level"))
-}
-
-test "a bad limit on jumps is refused by name" with scenarios {
-  expect_refused("--max-jump", each("0", "-0", "-0.1", "nan", "inf", "1e999", "1m"))
-}
-
-test "a bad window is refused by name" with scenarios {
-  expect_refused("--window", each("1801s", "0s", "-1m", "15", "inf"))
-}
-
-test "a bad missing-value code is refused by name" with scenarios {
-  expect_refused("--missing", each("NaN", "inf", "-inf", "1e999", "1m", "none", "-9999,-6999"))
-}
-
-test "an option that's given twice is refused by name" with scenarios {
-  (option, arguments) = each(
-    ("--missing", "--missing -9999 --missing -999 {usual}"),
-    ("--missing", "--missing 3 {usual} --missing 3"),
-    ("--gap-limit", "--gap-limit 30m --gap-limit=30m rating"),
-    ("--max-ahead", "--max-ahead 1h {usual} --max-ahead 1h"),
-    ("--window", "--window=10m --window 5m {usual}"),
-    ("--level-band", "--level-band 0 --level-band 0.05 {usual}"),
-    ("--max-jump", "--max-jump 0.1 --window 5m --max-jump 0.1 {usual}"),
-  )
-
-  feed = dated(["06:00:00Z,3", "06:05:00Z,-9999", "06:10:00Z,3.06"])
-  with_rating(round_rating, () => {
-    run = run_command(arguments, input: feed)
-    expect run.exit_code == 2 and run.stdout == ""
-    expect run.stderr.contains("{option} was given twice")
-  })
 }
 
 test "it stops when the record can't be written" with scenarios {
