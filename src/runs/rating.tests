@@ -1,4 +1,4 @@
-// Which rating files the command takes. model.tests checks the fit itself.
+// Which rating files the command takes. src/model.tests checks the fit itself.
 import server/scenarios { CommandResult }
 import ./harness { dated, example_rating, header, run_feed, with_rating }
 
