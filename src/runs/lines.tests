@@ -1,4 +1,4 @@
-// How the feed's bytes become lines: endings, byte-order marks, a CR inside a line, and length.
+// How the feed's lines are read: fields, endings, byte-order marks, a CR inside, and length.
 import server/scenarios { CommandResult, becomes_true, start_command }
 import ./harness {
   dated, day, example_rating, header, round_rating, run_feed, run_feed_file, usual, with_rating,
@@ -6,6 +6,21 @@ import ./harness {
 
 const cr_inside = "left out: it has a CR inside it: "
 const too_long = "left out: it's too long: "
+
+test "each line that can't be read is reported, and spaces around a field are fine" with scenarios {
+  feed = dated(["06:00:00Z,3", "06:01:00Z,3,ok", "06:02:00,3", "06:03:00Z,NaN", "06:04:00Z,"])
+    + "time,st\n\u{feff}\u{feff}{day}T06:06:00Z,3\n {day}T06:15:00Z , 3.1 \n"
+  rows = dated([
+    "06:00:00Z,3,64.722,,,64.722,,uncorrected,first_reading",
+    "06:15:00Z,3.1,73.657,rising,1.0766,68.418,0.4000,corrected,",
+  ])
+  with_rating(example_rating, () => {
+    run = run_feed(feed)
+    expect run.exit_code == 1 and run.stdout == header + rows
+    expect run.stderr.lines().size == 6
+    for number in 2..=7 { expect run.stderr.contains("line {number}: left out: ") }
+  })
+}
 
 test "a line that's still arriving is waited for" with scenarios {
   with_rating(round_rating, () => {

@@ -159,6 +159,29 @@ test "missing rows don't fill a gap" with scenarios {
   })
 }
 
+test "a gap behind missing rows comes before a jump or a stage out of range" with scenarios {
+  feed = dated([
+    "06:00:00Z,3", "06:15:00Z,-9999", "06:30:00Z,3.1", "06:45:00Z,-9999",
+    "07:00:00Z,-9999", "07:00:01Z,3.6", "07:10:00Z,5.2", "07:30:00Z,-9999",
+    "07:45:00Z,3.7",
+  ])
+  rows = dated([
+    "06:00:00Z,3,64.722,,,64.722,,uncorrected,first_reading",
+    "06:15:00Z,,,,,,,no_flow,missing",
+    "06:30:00Z,3.1,71.086,rising,1.0390,68.418,0.2000,corrected,",
+    "06:45:00Z,,,,,,,no_flow,missing",
+    "07:00:00Z,,,,,,,no_flow,missing",
+    "07:00:01Z,3.6,88.302,,,88.302,,uncorrected,after_gap",
+    "07:10:00Z,5.2,,,,,,no_flow,out_of_range",
+    "07:30:00Z,,,,,,,no_flow,missing",
+    "07:45:00Z,3.7,92.522,,,92.522,,uncorrected,after_gap",
+  ])
+  with_rating(example_rating, () => {
+    expect run_feed(feed, "--max-jump 0.1 --missing -9999")
+      == CommandResult { stdout: header + rows }
+  })
+}
+
 test "a code matches the same number however it's written, and no other" with scenarios {
   (code, stage, row) = each(
     ("-9999.0", " -9.999e3 ", ",,,,,,no_flow,missing"),

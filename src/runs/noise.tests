@@ -22,6 +22,18 @@ test "a rate in the level band gets the steady flow" with scenarios {
   })
 }
 
+test "a level band of 0 takes in a fall that prints as -0.0000" with scenarios {
+  feed = dated(["06:00:00Z,3", "06:30:00Z,2.99998", "07:00:00Z,3.00002"])
+  rows = dated([
+    "06:00:00Z,3,64.722,,,64.722,,uncorrected,first_reading",
+    "06:30:00Z,2.99998,64.721,level,1.0000,64.721,-0.0000,corrected,",
+    "07:00:00Z,3.00002,64.724,rising,1.0000,64.723,0.0001,corrected,",
+  ])
+  with_rating(example_rating, () => {
+    expect run_feed(feed, "--level-band 0") == CommandResult { stdout: header + rows }
+  })
+}
+
 test "a spike and its return are both jumps, and a lasting step is one" with scenarios {
   feed = dated([
     "06:00:00Z,3", "06:15:00Z,3.1", "06:30:00Z,3.6", "06:45:00Z,3.15",

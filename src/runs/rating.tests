@@ -30,6 +30,15 @@ test "a rating whose flow sinks by small steps gives no record" with scenarios {
   })
 }
 
+test "a rating whose falling limb is above its rising one gives no record" with scenarios {
+  with_rating(example_rating.replace("falling,3,61.4", "falling,3,71"), () => {
+    expect run_feed(dated(["06:00:00Z,3"])) == CommandResult {
+      exit_code: 2,
+      stderr: "loopflow: rating: line 12: the falling limb carries more than the rising one\n",
+    }
+  })
+}
+
 test "a rating may have scatter, and one flow that's exactly twice another" with scenarios {
   scattered = "rising,1,20,0.5\nrising,2,62,0.5\nrising,2.1,60,0.5\nrising,3,120,0.5\n"
     + "falling,1,10,-0.5\nfalling,3,80,-0.5"
@@ -40,6 +49,19 @@ test "a rating may have scatter, and one flow that's exactly twice another" with
     "07:30:00Z,3,120.000,rising,1.1767,101.980,0.5000,corrected,",
   ])
   with_rating(scattered, () => {
+    expect run_feed(feed) == CommandResult { stdout: header + rows }
+  })
+}
+
+test "where a rating's limbs meet or cross, the correction is 1" with scenarios {
+  crossed = "rising,-2,0,1\nrising,2,40,1\nfalling,-2,0,-1\nfalling,0,22,-1\nfalling,2,30,-1\n"
+  feed = dated(["06:00:00Z,-1.9", "06:15:00Z,-2", "06:45:00Z,0"])
+  rows = dated([
+    "06:00:00Z,-1.9,1.216,,,1.216,,uncorrected,first_reading",
+    "06:15:00Z,-2,0.000,falling,1.0000,0.000,-0.4000,corrected,",
+    "06:45:00Z,0,21.000,rising,1.0000,21.000,4.0000,corrected,",
+  ])
+  with_rating(crossed, () => {
     expect run_feed(feed) == CommandResult { stdout: header + rows }
   })
 }

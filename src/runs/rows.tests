@@ -1,7 +1,9 @@
 // The flow that each reading gets, and when its row is written.
 import server/scenarios { CommandResult, becomes_true, start_command }
 import /src/model
-import ./harness { dated, day, example_rating, header, round_rating, run_feed, usual, with_rating }
+import ./harness {
+  dated, day, example_rating, header, round_rating, run_feed, run_feed_file, usual, with_rating,
+}
 
 test "each kind of row" with scenarios {
   feed = dated([
@@ -21,6 +23,23 @@ test "each kind of row" with scenarios {
   ])
   with_rating(round_rating, () => {
     expect run_feed(feed) == CommandResult { stdout: header + rows }
+  })
+}
+
+test "a stage at either end of the range gets a flow, and none beyond it" with scenarios {
+  feed = dated([
+    "06:00:00Z,0.499", "06:15:00Z,0.5", "06:30:00Z,0.5", "08:00:00Z,5",
+    "08:15:00Z,5.001",
+  ])
+  rows = dated([
+    "06:00:00Z,0.499,,,,,,no_flow,out_of_range",
+    "06:15:00Z,0.5,3.064,,,3.064,,uncorrected,after_out_of_range",
+    "06:30:00Z,0.5,3.064,level,1.0000,3.064,0.0000,corrected,",
+    "08:00:00Z,5,154.231,,,154.231,,uncorrected,after_gap",
+    "08:15:00Z,5.001,,,,,,no_flow,out_of_range",
+  ])
+  with_rating(example_rating, () => {
+    expect run_feed_file(feed) == CommandResult { stdout: header + rows }
   })
 }
 
