@@ -6,43 +6,13 @@ import io
 import reopen
 import system
 import tasks
-import ./conversion { Station, Window, is_code }
+import ./conversion { Station, is_code }
+import ./failure { Failure }
 import ./lines { Lines }
 import ./model { Limbs, Model }
+import ./options { Lead, Options }
 import ./reading { Line, Reading }
 import ./record { Record }
-
-// Converts river stage to flow, corrected for the rate of rise.
-data Options {
-  rating: cli.File,      // the rating file, with lines of limb,stage,flow,rate
-  feed: cli.File?,       // lines of time,stage, which otherwise come from standard input
-  gap_limit: GapLimit,   // how far apart two readings may be to give a rate, such as 30m
-  max_ahead: Lead = 1h,  // how far ahead of this machine's clock a reading may be
-  window: Window?,       // how far back to take a rate from, in place of the reading before
-  level_band: Band?,     // the fastest rise or fall, in m/h, that counts as level
-  max_jump: Jump?,       // the most that the stage may change from one reading to the next
-  missing: Code?,        // what the logger writes for a stage that it doesn't have, such as -9999
-} where (if window is some(span) { span <= gap_limit }), "--window can't be more than --gap-limit"
-
-type GapLimit = Duration where it > 0s, "has to be more than 0"
-type Lead = Duration where it >= 0s, "can't be negative"
-type Band = F64 where it.is_finite() and it >= 0.0, "has to be finite, and 0 or more"
-type Jump = F64 where it.is_finite() and it > 0.0, "has to be finite, and more than 0"
-type Code = F64 where it.is_finite(), "has to be finite"
-
-Options is cli.Cli {
-  rating as "RATING",
-  feed as "FEED",
-  gap_limit as "--gap-limit TIME",
-  max_ahead as "--max-ahead TIME",
-  window as "--window TIME",
-  level_band as "--level-band RATE",
-  max_jump as "--max-jump METERS",
-  missing as "--missing VALUE"
-}
-
-// The ways that a run can end early. Each holds the message for the user.
-type Failure = bad_input(Text) | lost_output(Text)
 
 // The feed is converted once, from its start, by the limits on the command line and the range that
 // the model reported.
@@ -248,26 +218,10 @@ fn convert_feed(station: Station, limbs: Limbs, take feed: io.Reader, max_ahead:
 }
 
 fn run(options: Options, limbs: Limbs) -> Bool {
-  station = Station {
-    gap_limit: options.gap_limit,
-    range: limbs.stage_range(),
-    window: options.window,
-    level_band: options.level_band,
-    max_jump: options.max_jump,
-    missing: options.missing,
-  }
-
+  station = options.station(limbs.stage_range())
   feed = io.reader_or_stdin(options.feed?.path()) catch e { fail Failure.bad_input("{e}") }
   convert_feed(station, limbs, feed, options.max_ahead) catch io.Error(e) {
     fail Failure.lost_output("the record is incomplete: {e}")
-  }
-}
-
-// Prints the message, and returns the exit code.
-fn Failure.report(self) -> u8 {
-  match self {
-    :bad_input(message) => io.report(2, "loopflow: {system.unquoted_line(message)}")
-    :lost_output(message) => io.report(3, "loopflow: {system.unquoted_line(message)}")
   }
 }
 
