@@ -1,15 +1,78 @@
 // The feed's loop, which gives each line its row or its report.
 import io
 import system
-import ./conversion { Station, is_code }
+import ./conversion { Row, Station, is_code }
 import ./failure { Failure }
 import ./lines { Lines }
 import ./model { Limbs, Model }
 import ./options { Lead }
 import ./reading { Line, Reading }
-import ./record { Record }
+import ./record { Record, Refusal }
 
-fn next_line(edit feed: Lines) -> Line? {
+// Returns whether every line was converted. A bad line doesn't stop the ones after it.
+pub fn convert_feed(
+  station: Station,
+  limbs: Limbs,
+  take input: io.Reader,
+  max_ahead: Lead,
+) -> Bool {
+  // LINES. They come from the input that it was given, and every one is tried. It only stops at the
+  // end of the feed, or when the feed or the record can't be used. The record is called complete
+  // exactly when no line had a problem.
+  claim before Lines.new(given) { identical(given, old input) }
+  claim after next_line returned some(given) { convert_line(line: given) called }
+  claim if succeeds {
+    last next_line returned none
+  } else {
+    next_line failed _ or io.write_stdout failed _
+  }
+
+  claim if succeeds { result == (convert_line never returned some(_)) }
+
+  // ROWS. Each is for the line that has just been read, which was ended, and is later than every
+  // row before it. No reading is passed over, so one that's later than the last row, and not from
+  // the future, has its own row before the next line is read.
+  claim before record.write_row(row, _) { is_for_last_line(row, max_ahead) }
+  claim before record.write_row { last next_line returned some(line) and line.is_ended }
+  claim before record.write_row(row, _) {
+    every record.write_row(earlier, _) returned _ { earlier.reading.time < row.reading.time }
+  }
+
+  claim before next_line { is_up_to_date(max_ahead) }
+
+  // FLOWS AND RATES. Each reading is judged against the rows that were really written, so all that
+  // `Record.add` claims is true of the run. A missing-value code never gets a flow, and no rate
+  // comes from one or spans a gap.
+  claim before Record.add(record) { is_in_step(station, record) }
+  claim before record.write_row(row, _) {
+    if is_code(station, row.reading.stage) { conversion.flow_of(row.outcome) is none }
+  }
+
+  claim before record.write_row(row, _) { has_true_rate(station, row) }
+
+  // NO OTHER ROUTE. Any other call of the model could end the run by crashing. The header and the
+  // rows are all that's written, and by the one call that their claims count.
+  claim never uses Model except [record.ask_once]
+  claim never uses Stdout except [Record.start, record.write_row]
+  claim never uses Stdout except [io.write_stdout]
+  claim never uses record.write_row except [Record.add]
+
+  var lines = Lines(input), record = Record.start(station), line_number = 0, is_complete = true
+  while next_line(edit lines) is some(line) {
+    invariant is_in_step(station, record) and is_up_to_date(max_ahead)
+
+    line_number += 1
+    if convert_line(edit record, limbs, line, Clock.now() + max_ahead) is some(problem) {
+      text = line.text.utf8_lossy()
+      Log.line("loopflow: line {line_number}: {system.unquoted_line(problem)}: {text}")
+      is_complete = false
+    }
+  }
+
+  is_complete
+}
+
+fn next_line(edit lines: Lines) -> Line? {
   // It hands on each line that it reads, as it was read.
   claim Lines.next.calls.size == 1
   claim if succeeds {
@@ -18,24 +81,36 @@ fn next_line(edit feed: Lines) -> Line? {
     Lines.next failed _
   }
 
-  feed.next() catch e { fail Failure.bad_input("{e}") }
+  lines.next() catch e { fail Failure.bad_input("{e}") }
 }
 
 // Returns what went wrong with this line, if anything did.
-fn convert_line(edit log: Record, limbs: Limbs, line: Line, horizon: Moment) -> Text? {
+fn convert_line(edit record: Record, limbs: Limbs, line: Line, horizon: Moment) -> Text? {
   // It's silent only about a line that isn't meant as a reading, or whose row lost nothing.
   claim if succeeds {
-    (result is none)
-      == (reading.parse(line) returns none
-        or any record.write_row(row, _) returned _ { row.outcome is not :no_flow(:model_failed) })
+    (result is none) == (reading.parse(line) returns none or has_sound_row())
   }
 
   parsed = reading.parse(line) catch bad { return "left out: {bad.message}" }
-  row = log.add(limbs, try parsed, horizon) catch record.Refusal(refusal) {
+  row = record.add(limbs, try parsed, horizon) catch Refusal(refusal) {
     return "left out: {refusal.message}"
   }
 
   if row.outcome is :no_flow(:model_failed) { "no flow: the model failed" } else { none }
+}
+
+// A row has been written whose flow wasn't lost to the model.
+spec fn has_sound_row() -> Bool {
+  any record.write_row(row, _) returned _ { row.outcome is not :no_flow(:model_failed) }
+}
+
+// The row is for the reading on the line that was read last, and isn't from the future.
+spec fn is_for_last_line(row: Row, max_ahead: Lead) -> Bool {
+  last next_line returned some(line)
+    and reading.parse(line) returns some(parsed)
+    and identical(row.reading, parsed)
+    and last Clock.now returned now
+    and parsed.time <= now + max_ahead
 }
 
 // The reading on the line that was read last, if it has one, needs nothing more: the record has
@@ -49,13 +124,22 @@ spec fn is_up_to_date(max_ahead: Lead) -> Bool {
   }
 }
 
-spec fn is_every_stage_written(station: Station, readings: [Reading]) -> Bool {
-  (every record.write_row(row, _) returned _ {
-    is_code(station, row.reading.stage) or any kept in readings { identical(kept, row.reading) }
-  })
-    and every kept in readings {
-      any record.write_row(row, _) returned _ { identical(kept, row.reading) }
-    }
+// The record has this station's limits, and what it remembers is what has been written.
+spec fn is_in_step(station: Station, record: Record) -> Bool {
+  identical(record.station, station)
+    and is_last_time_written(record.last_time)
+    and is_last_stage_written(station, record.last)
+    and is_every_stage_written(station, record.history.all)
+}
+
+// `latest` is the time of the last row, and no row is later. It's none if there's no row.
+spec fn is_last_time_written(latest: Moment?) -> Bool {
+  match latest {
+    some(time) => last record.write_row(row, _) returned _
+      and row.reading.time == time
+      and every record.write_row(earlier, _) returned _ { earlier.reading.time <= time }
+    none => record.write_row never called
+  }
 }
 
 // `latest` is from the last row that has a stage, or is none if there's no such row.
@@ -69,113 +153,25 @@ spec fn is_last_stage_written(station: Station, latest: Reading?) -> Bool {
     }
 }
 
-// Returns whether every line was converted. A bad line doesn't stop the ones after it.
-pub fn convert_feed(station: Station, limbs: Limbs, take feed: io.Reader, max_ahead: Lead) -> Bool {
-  // Each row is later than every row before it, so none is repeated or out of order.
-  claim before record.write_row(row, _) {
-    every record.write_row(earlier, _) returned _ { earlier.reading.time < row.reading.time }
-  }
-
-  // Each row is for the reading on the line that has just been read, and isn't from the future.
-  claim before record.write_row(row, _) {
-    last next_line returned some(line)
-      and reading.parse(line) returns some(parsed)
-      and identical(row.reading, parsed)
-      and last Clock.now returned now
-      and parsed.time <= now + max_ahead
-  }
-
-  // No row comes from a line that wasn't ended.
-  claim before record.write_row { last next_line returned some(line) and line.is_ended }
-
-  // No reading is passed over. With the claims above, one that's later than the last row, and not
-  // from the future, has its own row before the next line is read.
-  claim before next_line { is_up_to_date(max_ahead) }
-
-  // Each reading is judged by this station's limits, against the time of the last row and the last
-  // stage that was written. So all that `Record.add` claims is true of the record.
-  claim before Record.add(log) {
-    identical(log.station, station) and match log.last_time {
-      some(time) => last record.write_row(row, _) returned _ and row.reading.time == time
-      none => record.write_row never called
+// `readings` are from all the rows that have been written with a stage, and from nothing else.
+spec fn is_every_stage_written(station: Station, readings: [Reading]) -> Bool {
+  (every record.write_row(row, _) returned _ {
+    is_code(station, row.reading.stage) or any kept in readings { identical(kept, row.reading) }
+  })
+    and every kept in readings {
+      any record.write_row(row, _) returned _ { identical(kept, row.reading) }
     }
+}
+
+// Any rate comes from this row and an earlier one, which both have a stage and are at most the gap
+// limit apart, however many missing rows are between them.
+spec fn has_true_rate(station: Station, row: Row) -> Bool {
+  if conversion.rate_of(row.outcome) is some(rate) {
+    row.base is some(base)
+      and (any record.write_row(earlier, _) returned _ { identical(base, earlier.reading) })
+      and identical(rate, conversion.meters_an_hour(base, row.reading))
+      and not is_code(station, base.stage)
+      and not is_code(station, row.reading.stage)
+      and row.reading.time - base.time <= station.gap_limit
   }
-
-  claim before Record.add(log) { is_last_stage_written(station, log.last) }
-
-  // Bases are chosen from all the rows that have been written with a stage, and from nothing else.
-  claim before Record.add(log) { is_every_stage_written(station, log.history.all) }
-
-  // A missing-value code never gets a flow.
-  claim before record.write_row(row, _) {
-    if is_code(station, row.reading.stage) { conversion.flow_of(row.outcome) is none }
-  }
-
-  // No rate is worked out from a code, and no run of codes carries a rate past the gap limit.
-  claim before record.write_row(row, _) {
-    if conversion.rate_of(row.outcome) is some(rate) {
-      row.base is some(base)
-        and identical(rate, conversion.meters_an_hour(base, row.reading))
-        and not is_code(station, base.stage)
-        and not is_code(station, row.reading.stage)
-        and row.reading.time - base.time <= station.gap_limit
-    }
-  }
-
-  // A rate of rise never spans a gap between two rows.
-  claim before record.write_row(row, _) {
-    if conversion.rate_of(row.outcome) is not none {
-      last record.write_row(earlier, _) returned _
-        and row.reading.time - earlier.reading.time <= station.gap_limit
-    }
-  }
-
-  // The lines are those of the feed that it was given.
-  claim before Lines.new(input) { identical(input, old feed) }
-
-  // It only stops at the end of the feed, or when the feed or the record can't be used.
-  claim if succeeds {
-    last next_line returned none
-  } else {
-    next_line failed _ or io.write_stdout failed _
-  }
-
-  // Every line is tried, and the record is called complete exactly when none had a problem.
-  claim after next_line returned some(given) { convert_line(line: given) called }
-  claim if succeeds { result == (convert_line never returned some(_)) }
-
-  // Any other call of the model could end the run by crashing.
-  claim never uses Model except [record.ask_once]
-
-  // The header and the rows are all that's written, and by the one call that their claims count.
-  claim never uses Stdout except [Record.start, record.write_row]
-  claim never uses Stdout except [io.write_stdout]
-  claim never uses record.write_row except [Record.add]
-
-  var feed_lines = Lines(feed), log = Record.start(station), line_number = 0, is_complete = true
-  while next_line(edit feed_lines) is some(line) {
-    invariant every record.write_row(row, _) returned _ {
-      log.last_time is some(time) and row.reading.time <= time
-    }
-
-    invariant if log.last_time is some(time) {
-      last record.write_row(row, _) returned _ and row.reading.time == time
-    }
-
-    invariant if log.last_time is none { record.write_row never called }
-    invariant is_last_stage_written(station, log.last)
-    invariant is_every_stage_written(station, log.history.all)
-
-    // Each line is dealt with before the next is read.
-    invariant is_up_to_date(max_ahead)
-
-    line_number += 1
-    if convert_line(edit log, limbs, line, Clock.now() + max_ahead) is some(problem) {
-      text = line.text.utf8_lossy()
-      Log.line("loopflow: line {line_number}: {system.unquoted_line(problem)}: {text}")
-      is_complete = false
-    }
-  }
-
-  is_complete
 }

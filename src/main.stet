@@ -13,7 +13,7 @@ import ./options { Options }
 
 // The feed is converted once, from its start, by the limits on the command line and the range that
 // the model reported.
-claim before convert_feed(station, _, feed, max_ahead) {
+claim before convert_feed(station, _, input, max_ahead) {
   convert_feed never called
     and last cli.read<Options> returned options
     and station.gap_limit == options.gap_limit
@@ -24,7 +24,7 @@ claim before convert_feed(station, _, feed, max_ahead) {
     and max_ahead == options.max_ahead
     and last Model.stage_range returned range
     and identical(station.range, range)
-    and any io.reader_or_stdin returned opened { identical(feed, opened) }
+    and any io.reader_or_stdin returned opened { identical(input, opened) }
 }
 
 // Nothing else reads the feed or writes a row, so the claims of `convert_feed` are about the whole
@@ -45,8 +45,8 @@ fn fit(rating: cli.File) -> Limbs {
 
 fn run(options: Options, limbs: Limbs) -> Bool {
   station = options.station(limbs.stage_range())
-  feed = io.reader_or_stdin(options.feed?.path()) catch e { fail Failure.bad_input("{e}") }
-  convert_feed(station, limbs, feed, options.max_ahead) catch io.Error(e) {
+  input = io.reader_or_stdin(options.feed?.path()) catch e { fail Failure.bad_input("{e}") }
+  convert_feed(station, limbs, input, options.max_ahead) catch io.Error(e) {
     fail Failure.lost_output("the record is incomplete: {e}")
   }
 }
