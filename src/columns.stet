@@ -17,18 +17,9 @@ pub fn line(station: Station, row: Row) -> Text {
     }
     :in_level_band(flow, rate) =>
       "{flow_text(flow)},level,1.0000,{flow_text(flow)},{rate.to_fixed(4)},corrected,"
-    :uncorrected(flow, why) => {
-      (side, rate, reason) = match why {
-        :first_reading => ("", "", "first_reading")
-        :after_gap => ("", "", "after_gap")
-        :after_out_of_range => ("", "", "after_out_of_range")
-        :jump => ("", "", "jump")
-        :short_span => ("", "", "short_span")
-        :too_fast(fast) => (limb(fast), fast.to_fixed(4), "too_fast")
-      }
-
-      "{flow_text(flow)},{side},,{flow_text(flow)},{rate},uncorrected,{reason}"
-    }
+    :too_fast(flow, rate) =>
+      "{flow_text(flow)},{limb(rate)},,{flow_text(flow)},{rate.to_fixed(4)},uncorrected,too_fast"
+    :uncorrected(flow, why) => "{flow_text(flow)},,,{flow_text(flow)},,uncorrected,{why.name}"
     :no_flow(why) => ",,,,,no_flow,{why.name}"
   }
 

@@ -61,8 +61,7 @@ test "a corrected row shows its own numbers, of any size" (
 }
 
 test "a rate whose last place is finer than a float's is rounded correctly" {
-  fields =
-    fields_of(Row { reading: noon, outcome: :uncorrected(1.0, :too_fast(-522734953502.39624)) })
+  fields = fields_of(Row { reading: noon, outcome: :too_fast(1.0, -522734953502.39624) })
   expect fields["rate"] == "-522734953502.3962"
   expect shows(fields["rate"], -522734953502.39624, 0.000051)
   expect not shows("-522734953502.3963", -522734953502.39624, 0.000051)

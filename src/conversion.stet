@@ -17,22 +17,20 @@ pub data Station {
 // Any rate in the outcome comes from `base` and `reading`.
 pub data Row { reading: Reading, base: Reading? = none, outcome: Outcome }
 
+// The earlier reading that a rate comes from, or why there isn't one.
+pub type Base = found(Reading) | lacking(NoBase)
+
+pub type NoBase = first_reading | after_gap | after_out_of_range | jump | short_span
+
 // Flows are in cubic meters a second, and rates in meters an hour.
 pub type Outcome =
   | corrected(flow: F64, Correction)
   | in_level_band(flow: F64, rate: F64)
-  | uncorrected(flow: F64, Uncorrected)
+  | too_fast(flow: F64, rate: F64)
+  | uncorrected(flow: F64, NoBase)
   | no_flow(NoFlow)
 
 pub data Correction { steady_flow: F64, rate: F64, factor: F64 }
-
-pub type Uncorrected =
-  | first_reading
-  | after_gap
-  | after_out_of_range
-  | jump
-  | short_span
-  | too_fast(rate: F64)
 
 pub type NoFlow = missing | out_of_range | model_failed
 
@@ -47,37 +45,17 @@ pub spec fn is_code(station: Station, number: F64) -> Bool { station.missing == 
 
 pub fn Station.covers(self, stage: F64) -> Bool { @range.lowest <= stage <= @range.highest }
 
-// Whether the stage changed by too much between two neighboring readings.
-fn Station.is_jump(self, before: Reading, after: Reading) -> Bool {
-  @max_jump is some(limit) and to_four_places((after.stage - before.stage).abs()) > limit
-}
-
-// A stretch is a series of rows in range, with no gap or jump between them. It passes over missing
-// rows.
-pub fn Station.is_same_stretch(self, before: Reading, after: Reading) -> Bool {
-  claim result == are_joined(self, before, after)
-
-  @covers(before.stage)
-    and @covers(after.stage)
-    and after.time - before.time <= @gap_limit
-    and not @is_jump(before, after)
-}
-
-pub spec fn differ_too_much(station: Station, earlier: Reading, later: Reading) -> Bool {
-  station.max_jump is some(limit) and to_four_places((later.stage - earlier.stage).abs()) > limit
-}
-
-// Both stages are in range, and there's no gap or jump between them.
-pub spec fn are_joined(station: Station, earlier: Reading, later: Reading) -> Bool {
-  station.range.lowest <= earlier.stage <= station.range.highest
-    and station.range.lowest <= later.stage <= station.range.highest
-    and later.time - earlier.time <= station.gap_limit
-    and not differ_too_much(station, earlier, later)
+pub fn Base.reading(self) -> Reading? {
+  match self {
+    :found(reading) => reading
+    :lacking(_) => none
+  }
 }
 
 pub spec fn flow_of(outcome: Outcome) -> F64? {
   match outcome {
-    :corrected(flow, _) | :in_level_band(flow, _) | :uncorrected(flow, _) => flow
+    :corrected(flow, _) | :in_level_band(flow, _) | :too_fast(flow, _) | :uncorrected(flow, _) =>
+      flow
     :no_flow(_) => none
   }
 }
@@ -85,7 +63,7 @@ pub spec fn flow_of(outcome: Outcome) -> F64? {
 pub spec fn rate_of(outcome: Outcome) -> F64? {
   match outcome {
     :corrected(_, correction) => correction.rate
-    :in_level_band(_, rate) | :uncorrected(_, :too_fast(rate)) => rate
+    :in_level_band(_, rate) | :too_fast(_, rate) => rate
     :uncorrected(_, _) | :no_flow(_) => none
   }
 }
@@ -109,7 +87,7 @@ pub spec fn rests_on(outcome: Outcome, steady: Steady) -> Bool {
       and identical(by.factor, (1.0 + steady.sensitivity * by.rate).sqrt())
       and identical(flow, steady.flow * by.factor)
       and 0.5 <= by.factor <= 2.0
-    :uncorrected(flow, :too_fast(rate)) => {
+    :too_fast(flow, rate) => {
       factor = (1.0 + steady.sensitivity * rate).sqrt()
       identical(flow, steady.flow)
         and not (0.5 <= factor <= 2.0 and (steady.flow * factor).is_finite())
@@ -119,30 +97,11 @@ pub spec fn rests_on(outcome: Outcome, steady: Steady) -> Bool {
   }
 }
 
-// `previous` is the last reading that has a stage, and `base` is the one to take a rate from.
-// `steady` is the model's answer for this stage, or none if it gave none.
-pub fn Station.convert(
-  self,
-  previous: Reading?,
-  base: Reading?,
-  reading: Reading,
-  steady: Steady?,
-) -> Outcome {
-  proved require if base is some(earlier) { earlier.time < reading.time }
+// `steady` is the model's answer for this reading's stage, or none if it gave none.
+pub fn Station.convert(self, base: Base, reading: Reading, steady: Steady?) -> Outcome {
+  proved require if base is :found(earlier) { earlier.time < reading.time }
   proved require if steady is some(given) { is_sound(given) }
   claim never panics
-
-  // A rate of rise never spans a gap.
-  claim if rate_of(result) is not none {
-    previous is some(earlier) and reading.time - earlier.time <= @gap_limit
-  }
-
-  // A reading that follows a gap gets the steady flow, and is marked uncorrected.
-  claim if previous is some(earlier) and reading.time - earlier.time > @gap_limit {
-    if steady is some(given) and @range.lowest <= reading.stage <= @range.highest {
-      result is :uncorrected(flow, :after_gap) and flow == given.flow
-    }
-  }
 
   // There's a flow exactly when the stage is in range and the model answered, and it isn't
   // negative.
@@ -151,7 +110,7 @@ pub fn Station.convert(
   claim if flow_of(result) is some(flow) { flow.is_finite() and flow >= 0.0 }
 
   // A rising river is never given less than the steady flow, nor a falling one more.
-  claim if flow_of(result) is some(flow) and steady is some(given) and base is some(earlier) {
+  claim if flow_of(result) is some(flow) and steady is some(given) and base is :found(earlier) {
     (if reading.stage >= earlier.stage { flow >= given.flow })
       and (if reading.stage <= earlier.stage { flow <= given.flow })
   }
@@ -161,21 +120,12 @@ pub fn Station.convert(
     given.flow * 0.5 <= flow <= given.flow * 2.0
   }
 
-  // No rate is taken from a stage that's out of range, such as a sensor's error code.
-  claim if rate_of(result) is not none {
-    previous is some(earlier) and @range.lowest <= earlier.stage <= @range.highest
-  }
-
-  // No rate is taken across a jump, which gets the steady flow.
-  claim if previous is some(earlier) and differ_too_much(self, earlier, reading) {
-    result is :no_flow(_) | :uncorrected(_, :after_gap | :after_out_of_range | :jump)
-  }
-
-  // Any other reading in range that has a base gets a rate, which comes from those two alone.
-  claim if previous is some(earlier) and reading.time - earlier.time <= @gap_limit {
-    if flow_of(result) is not none and @range.lowest <= earlier.stage <= @range.highest {
-      differ_too_much(self, earlier, reading)
-        or identical(rate_of(result), base.map(from => meters_an_hour(from, reading)))
+  // A flow has a rate exactly when there's a base, and it comes from those two readings alone. With
+  // no base, as after a gap, the flow is the steady one, and is marked uncorrected for that reason.
+  claim if flow_of(result) is some(flow) and steady is some(given) {
+    match base {
+      :found(earlier) => identical(rate_of(result), some(meters_an_hour(earlier, reading)))
+      :lacking(why) => result is :uncorrected(_, shown) and shown == why and flow == given.flow
     }
   }
 
@@ -188,47 +138,28 @@ pub fn Station.convert(
       == (@level_band is some(band) and -band <= to_four_places(rate) <= band)
   }
 
-  // The reason that's given for leaving a flow uncorrected is true.
-  claim if result is :uncorrected(_, why) {
-    match why {
-      :first_reading => previous is none
-      :after_gap => previous is some(earlier) and reading.time - earlier.time > @gap_limit
-      :after_out_of_range =>
-        previous is some(earlier) and not (@range.lowest <= earlier.stage <= @range.highest)
-      :jump => previous is some(earlier)
-        and @range.lowest <= earlier.stage <= @range.highest
-        and differ_too_much(self, earlier, reading)
-      :short_span =>
-        base is none and previous is some(earlier) and are_joined(self, earlier, reading)
-      :too_fast(_) => true  // `rests_on` covers this one.
-    }
-  }
-
   // A lack of flow is only blamed on the range if the stage is outside it.
   claim (result is :no_flow(:out_of_range))
     == not (@range.lowest <= reading.stage <= @range.highest)
 
   if not @covers(reading.stage) { return :no_flow(:out_of_range) }
   answer = steady else return :no_flow(:model_failed)
-  before = previous else return :uncorrected(answer.flow, :first_reading)
-  if reading.time - before.time > @gap_limit { return :uncorrected(answer.flow, :after_gap) }
-
-  // A failing sensor reports stages such as -9999, and a rate from one would be absurd.
-  if not @covers(before.stage) { return :uncorrected(answer.flow, :after_out_of_range) }
-  if @is_jump(before, reading) { return :uncorrected(answer.flow, :jump) }
-
-  from = base else return :uncorrected(answer.flow, :short_span)
-  rate = rate_of_rise(from, reading)
-  if @level_band is some(band) and to_four_places(rate).abs() <= band {
-    return :in_level_band(answer.flow, rate)
+  match base {
+    :lacking(why) => :uncorrected(answer.flow, why)
+    :found(earlier) => {
+      rate = rate_of_rise(earlier, reading)
+      if @is_level(rate) { :in_level_band(answer.flow, rate) } else { correct(answer, rate) }
+    }
   }
+}
 
-  correct(answer, rate)
+fn Station.is_level(self, rate: F64) -> Bool {
+  @level_band is some(band) and to_four_places(rate).abs() <= band
 }
 
 // Rounds a number as a rate is printed, which `round_to` doesn't always do near a tie. One that
 // isn't finite has no places to round.
-fn to_four_places(number: F64) -> F64 { number.to_fixed(4).to_float() else number }
+pub fn to_four_places(number: F64) -> F64 { number.to_fixed(4).to_float() else number }
 
 fn rate_of_rise(before: Reading, after: Reading) -> F64 {
   proved require before.time < after.time
@@ -251,9 +182,7 @@ fn correct(steady: Steady, rate: F64) -> Outcome {
 
   // A factor beyond these limits is likelier to come from noise than from the river. For a very
   // fast fall it's NaN, which fails this test too.
-  if not (0.5 <= factor <= 2.0 and flow.is_finite()) {
-    return :uncorrected(steady.flow, :too_fast(rate))
-  }
+  if not (0.5 <= factor <= 2.0 and flow.is_finite()) { return :too_fast(steady.flow, rate) }
 
   :corrected(flow, Correction { steady_flow: steady.flow, rate, factor })
 }

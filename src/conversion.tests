@@ -1,10 +1,29 @@
+import ./history { History }
+
 const station = Station { gap_limit: 30m, range: StageRange { lowest: 1.0, highest: 5.0 } }
 const steady = Steady { flow: 100.0, sensitivity: 0.75 }
 
-// Converts the second of two readings.
+// Converts the second of two readings, with the base that a history gives it.
+fn Station.convert_second(self, from: F64, to: F64, apart: Duration) -> Outcome {
+  var history = History(self)
+  _ = history.add(Reading { time: Moment.epoch(), stage: from })
+  second = Reading { time: Moment.epoch() + apart, stage: to }
+  @convert(history.add(second), second, steady)
+}
+
 fn change(from: F64, to: F64, apart: Duration) -> Outcome {
-  before = Reading { time: Moment.epoch(), stage: from }
-  station.convert(before, before, Reading { time: before.time + apart, stage: to }, steady)
+  station.convert_second(from, to, apart)
+}
+
+// Converts a change in stage over an hour, so that the change is also the rate.
+fn hourly(rate: F64, level_band: F64?) -> Outcome {
+  wide = Station { gap_limit: 1h, range: StageRange { lowest: -1e308, highest: 1e308 }, level_band }
+  wide.convert_second(0.0, rate, 1h)
+}
+
+// Converts the second of two readings, with a limit of 0.1 m on the change between them.
+fn step(from: F64, to: F64, apart: Duration = 15m) -> Outcome {
+  Station { ..station, max_jump: 0.1 }.convert_second(from, to, apart)
 }
 
 fn corrected(flow: F64, rate: F64, factor: F64) -> Outcome {
@@ -24,8 +43,10 @@ test "readings that are exactly the gap limit apart give a rate, and no others f
 
 test "the first reading has no rate, and may have no answer from the model" {
   first = Reading { time: Moment.epoch(), stage: 2.0 }
-  expect station.convert(none, none, first, steady) == :uncorrected(100.0, :first_reading)
-  expect station.convert(none, none, first, none) == :no_flow(:model_failed)
+  var history = History(station)
+  base = history.add(first)
+  expect station.convert(base, first, steady) == :uncorrected(100.0, :first_reading)
+  expect station.convert(base, first, none) == :no_flow(:model_failed)
 }
 
 test "the range includes its ends" {
@@ -38,25 +59,17 @@ test "no rate is taken from a stage that's out of range" {
 }
 
 test "a fall that's too fast for the formula gets the steady flow" {
-  expect change(4.0, 3.0, 15m) == :uncorrected(100.0, :too_fast(-4.0))
+  expect change(4.0, 3.0, 15m) == :too_fast(100.0, -4.0)
 }
 
 test "a factor that only rounds to 0.5 or 2 isn't applied" {
   rate = each(-1.000_000_001, 4.000_000_001)
-  expect correct(steady, rate) == :uncorrected(100.0, :too_fast(rate))
+  expect correct(steady, rate) == :too_fast(100.0, rate)
 }
 
 test "a correction that overflows gets the steady flow" {
   rate = each(3.0, 8.0)
-  expect correct(Steady { flow: 1e308, sensitivity: 1.0 }, rate)
-    == :uncorrected(1e308, :too_fast(rate))
-}
-
-// Converts a change in stage over an hour, so that the change is also the rate.
-fn hourly(rate: F64, level_band: F64?) -> Outcome {
-  wide = Station { gap_limit: 1h, range: StageRange { lowest: -1e308, highest: 1e308 }, level_band }
-  before = Reading { time: Moment.epoch(), stage: 0.0 }
-  wide.convert(before, before, Reading { time: before.time + 1h, stage: rate }, steady)
+  expect correct(Steady { flow: 1e308, sensitivity: 1.0 }, rate) == :too_fast(1e308, rate)
 }
 
 test "the level band goes by the rate as it's printed" {
@@ -79,19 +92,12 @@ test "a band of 0 takes in a rate that prints as 0, unlike no band" {
 test "a rate in the level band is never too fast, and one outside it is used whole" {
   rate = each(8.0, -8.0)
   expect hourly(rate, level_band: 8.0) == :in_level_band(100.0, rate)
-  expect hourly(rate, level_band: 7.0) == :uncorrected(100.0, :too_fast(rate))
+  expect hourly(rate, level_band: 7.0) == :too_fast(100.0, rate)
   expect hourly(4.0, level_band: 3.0) == corrected(200.0, rate: 4.0, factor: 2.0)
 }
 
 test "a rate that overflows is outside any level band" {
-  expect hourly(each(1e308, -1e308), level_band: F64.max_value()) is :uncorrected(_, :too_fast(_))
-}
-
-// Converts the second of two readings, with a limit of 0.1 m on the change between them.
-fn step(from: F64, to: F64, apart: Duration = 15m) -> Outcome {
-  before = Reading { time: Moment.epoch(), stage: from }
-  after = Reading { time: before.time + apart, stage: to }
-  Station { ..station, max_jump: 0.1 }.convert(before, before, after, steady)
+  expect hourly(each(1e308, -1e308), level_band: F64.max_value()) is :too_fast(_, _)
 }
 
 test "a change is rounded to four places before it's called a jump, up or down" {

@@ -1,6 +1,7 @@
-// The readings that have been written with a stage, and the choice of a base among them. A base is
-// the earlier of the two readings that a rate comes from. Missing rows play no part here.
-import ./conversion { Station, are_joined }
+// The readings that have been written, and the choice of a base among them. A base is the earlier
+// of the two readings that a rate comes from, and both are in one stretch: a series of readings in
+// range, with no gap or jump between them. Missing rows play no part here.
+import ./conversion { Base, NoBase, Station, to_four_places }
 import ./reading { Reading }
 
 pub type History {
@@ -36,25 +37,27 @@ pub fn History.new(station: Station) -> History {
   History { station, all: proof_only([]), recent: Deque() }
 }
 
-// Adds the next reading, and returns its base if it has one.
-pub fn History.add(edit self, reading: Reading) -> Reading? {
+// Adds the next reading, and returns its base, or why it has none.
+pub fn History.add(edit self, reading: Reading) -> Base {
   proved require if @all.last() is some(previous) { previous.time < reading.time }
   claim never panics
   claim identical(@all, old @all + [reading]) and identical(@station, old @station)
-  claim is_base(@station, old @all, result, reading)
+  claim is_base(@station, old @all, result.reading(), reading)
+  claim if result is :lacking(why) and @station.covers(reading.stage) {
+    is_true_reason(@station, (old @all).last(), reading, why)
+  }
 
   // With no window, the base is the row before, if that's in the same stretch.
   claim if @station.window is none {
     if (old @all).last() is some(previous) and are_joined(@station, previous, reading) {
-      identical(result, some(previous))
+      result is :found(base) and identical(base, previous)
     } else {
-      result is none
+      result is :lacking(_)
     }
   }
 
-  if @recent.last() is some(previous) and not @station.is_same_stretch(previous, reading) {
-    @recent.clear()
-  }
+  new_stretch = break_between(@station, @recent.last(), reading)
+  if new_stretch is not none { @recent.clear() }
 
   // With no window, the base is the row before, which is the one that's nearest to 0 back.
   window = @station.window else 0s
@@ -84,7 +87,25 @@ pub fn History.add(edit self, reading: Reading) -> Reading? {
 
   @recent.push_back(reading)
   @all = proof_only(@all + [reading])
-  base
+  if base is some(earlier) { :found(earlier) } else { :lacking(new_stretch else :short_span) }
+}
+
+// Returns why `reading` doesn't carry on the stretch of `previous`, or none if it does.
+fn break_between(station: Station, previous: Reading?, reading: Reading) -> NoBase? {
+  claim (result is none) == (previous is some(earlier) and are_joined(station, earlier, reading))
+
+  before = previous else return :first_reading
+  if reading.time - before.time > station.gap_limit { return :after_gap }
+
+  // A failing sensor reports stages such as -9999, and a rate from one would be absurd. If it's
+  // `reading` that is out of range, its row has no flow, and doesn't show this reason.
+  if not (station.covers(before.stage) and station.covers(reading.stage)) {
+    return :after_out_of_range
+  }
+
+  change = (reading.stage - before.stage).abs()
+  if station.max_jump is some(limit) and to_four_places(change) > limit { return :jump }
+  none
 }
 
 // Returns `earlier` if it's from half the window to the gap limit before the reading.
@@ -99,6 +120,37 @@ fn nearer(older: Reading?, newer: Reading?, reading: Reading, window: Duration) 
   is_newer_nearer =
     (reading.time - second.time - window).abs() < (reading.time - first.time - window).abs()
   if is_newer_nearer { newer } else { older }
+}
+
+pub spec fn differ_too_much(station: Station, earlier: Reading, later: Reading) -> Bool {
+  station.max_jump is some(limit) and to_four_places((later.stage - earlier.stage).abs()) > limit
+}
+
+// Both stages are in range, and there's no gap or jump between them.
+pub spec fn are_joined(station: Station, earlier: Reading, later: Reading) -> Bool {
+  station.range.lowest <= earlier.stage <= station.range.highest
+    and station.range.lowest <= later.stage <= station.range.highest
+    and later.time - earlier.time <= station.gap_limit
+    and not differ_too_much(station, earlier, later)
+}
+
+// `why` is true of a reading in range that follows `previous`, and no reason before it is.
+pub spec fn is_true_reason(
+  station: Station,
+  previous: Reading?,
+  reading: Reading,
+  why: NoBase,
+) -> Bool {
+  earlier = previous else return why is :first_reading
+  is_gap = reading.time - earlier.time > station.gap_limit
+  was_in_range = station.range.lowest <= earlier.stage <= station.range.highest
+  match why {
+    :first_reading => false
+    :after_gap => is_gap
+    :after_out_of_range => not is_gap and not was_in_range
+    :jump => not is_gap and was_in_range and differ_too_much(station, earlier, reading)
+    :short_span => are_joined(station, earlier, reading)
+  }
 }
 
 spec fn is_in_order(readings: [Reading]) -> Bool {

@@ -13,7 +13,7 @@ fn at(since_start: Duration, stage: F64 = 3.0) -> Reading {
 // Adds the readings in turn, and returns the base of the last.
 fn last_base(window: Duration?, readings: [Reading]) -> Reading? {
   var history = History(Station { ..station, window }), base: Reading? = none
-  for reading in readings { base = history.add(reading) }
+  for reading in readings { base = history.add(reading).reading() }
   base
 }
 

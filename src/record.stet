@@ -98,7 +98,7 @@ pub fn Record.add(edit self, limbs: Limbs, reading: Reading, horizon: Moment) ->
     if row.base is some(base) {
       all = earlier + [reading]
       every i in 1..all.size {
-        if all[i].time > base.time { conversion.are_joined(station, all[i - 1], all[i]) }
+        if all[i].time > base.time { history.are_joined(station, all[i - 1], all[i]) }
       }
     }
   }
@@ -106,7 +106,7 @@ pub fn Record.add(edit self, limbs: Limbs, reading: Reading, horizon: Moment) ->
   // With no window, the base is the last row that has a stage, if that's in the same stretch.
   claim before write_row(row, _) {
     if has_stage and station.window is none {
-      if previous is some(last) and conversion.are_joined(station, last, reading) {
+      if previous is some(last) and history.are_joined(station, last, reading) {
         identical(row.base, previous)
       } else {
         row.base is none
@@ -127,15 +127,29 @@ pub fn Record.add(edit self, limbs: Limbs, reading: Reading, horizon: Moment) ->
     }
   }
 
-  // A flow is worked out from the last stage, the base and the model's answer for this row's own
-  // stage. So all that `convert` claims is true of the row that's written.
+  claim before write_row(row, _) {
+    if previous is some(last) and history.differ_too_much(station, last, reading) {
+      row.outcome is :no_flow(_) | :uncorrected(_, :after_gap | :after_out_of_range | :jump)
+    }
+  }
+
+  claim before write_row(row, _) {
+    if row.outcome is :uncorrected(_, why) {
+      row.base is none and history.is_true_reason(station, previous, reading, why)
+    }
+  }
+
+  // A flow is worked out from the row's base and the model's answer for its own stage. So all that
+  // `convert` claims is true of the row that's written.
   claim before write_row(row, _) {
     if conversion.flow_of(row.outcome) is not none {
-      any Model.steady(_, stage) returned :ok(steady) {
-        identical(stage, reading.stage)
-          and conversion.is_sound(steady)
-          and identical(row.outcome, station.convert(previous, row.base, reading, steady))
-      }
+      last History.add returned base
+        and identical(row.base, base.reading())
+        and any Model.steady(_, stage) returned :ok(steady) {
+          identical(stage, reading.stage)
+            and conversion.is_sound(steady)
+            and identical(row.outcome, station.convert(base, reading, steady))
+        }
     }
   }
 
@@ -168,7 +182,7 @@ pub fn Record.add(edit self, limbs: Limbs, reading: Reading, horizon: Moment) ->
 
   steady = if @station.covers(reading.stage) { ask(limbs, reading.stage) } else { none }
   base = @history.add(reading)
-  row = Row { reading, base, outcome: @station.convert(@last, base, reading, steady) }
+  row = Row { reading, base: base.reading(), outcome: @station.convert(base, reading, steady) }
   @last = reading
   write_row(row, @station)
   row
