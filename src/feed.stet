@@ -126,9 +126,9 @@ spec fn is_up_to_date(max_ahead: Lead) -> Bool {
 
 // The record has this station's limits, and what it remembers is what has been written.
 spec fn is_in_step(station: Station, record: Record) -> Bool {
-  identical(record.station, station)
-    and is_last_time_written(record.last_time)
-    and is_last_stage_written(station, record.last)
+  identical(record.history.station, station)
+    and is_last_time_written(record.last_row_time)
+    and is_last_stage_written(station, record.history.all.last())
     and is_every_stage_written(station, record.history.all)
 }
 

@@ -10,16 +10,13 @@ import ./reading { Reading }
 const max_attempts = 3
 
 pub type Record {
-  pub readonly station: Station,
-  pub readonly last_time: Moment?,  // The time of the last row, even a missing one.
-  pub readonly last: Reading?,      // The last row that has a stage.
   pub readonly history: History,
+  pub readonly last_row_time: Moment?,  // Unlike the history, this counts missing rows too.
 }
-  claim identical(@history.station, @station) and identical(@history.all.last(), @last)
-  claim if @last is some(last) { @last_time is some(time) and last.time <= time }
+  claim if @history.all.last() is some(last) { @last_row_time is some(time) and last.time <= time }
 
   // A missing-value code is never kept, so it can't be a base or one side of a jump.
-  claim every i in 0..@history.all.size { not is_code(@station, @history.all[i].stage) }
+  claim every i in 0..@history.all.size { not is_code(@history.station, @history.all[i].stage) }
 
 pub table Refusal | message: Str {
   repeated        | "a reading with this time has been written"
@@ -35,30 +32,30 @@ pub fn Record.start(station: Station) -> Record {
   claim if succeeds { io.write_stdout returned _ }
 
   io.write_stdout(columns.header(station))
-  Record { station, last_time: none, last: none, history: History(station) }
+  Record { history: History(station), last_row_time: none }
 }
 
 // The record only moves forward, so one reading with the wrong year would shut out all the rest.
 // `horizon` is the latest time that a reading can plausibly have.
 fn Record.refusal(self, reading: Reading, horizon: Moment) -> Refusal? {
   if reading.time > horizon { return :in_future }
-  last_time = try @last_time
-  if reading.time == last_time { return :repeated }
-  if reading.time < last_time { :late } else { none }
+  last_row_time = try @last_row_time
+  if reading.time == last_row_time { return :repeated }
+  if reading.time < last_row_time { :late } else { none }
 }
 
 // Converts a reading and writes its row, or fails with a Refusal.
 pub fn Record.add(edit self, limbs: Limbs, reading: Reading, horizon: Moment) -> Row {
-  spec previous = old @last
-  spec station = old @station
+  spec station = old @history.station
   spec earlier = old @history.all
+  spec previous = earlier.last()
   spec is_next =
-    reading.time <= horizon and (if old @last_time is some(time) { time < reading.time })
+    reading.time <= horizon and (if old @last_row_time is some(time) { time < reading.time })
   spec has_stage = not is_code(station, reading.stage)
 
   // The next reading is written once, whatever the model does, and any other changes nothing.
   claim if is_next {
-    write_row.calls.size == 1 and not (fails Refusal(_)) and @last_time == some(reading.time)
+    write_row.calls.size == 1 and not (fails Refusal(_)) and @last_row_time == some(reading.time)
   } else {
     write_row never called and (fails Refusal(_)) and identical(self, old self)
   }
@@ -69,18 +66,14 @@ pub fn Record.add(edit self, limbs: Limbs, reading: Reading, horizon: Moment) ->
   // but its time can affect a later row.
   claim before write_row(row, _) { (row.outcome is :no_flow(:missing)) == not has_stage }
   claim before write_row(row, _) { has_stage or row.base is none }
-  claim if not has_stage {
-    ask_once never called and identical(@last, previous) and identical(@history, old @history)
-  }
+  claim if not has_stage { ask_once never called and identical(@history, old @history) }
 
   // The base is chosen from the earlier readings alone, whatever the model does.
   claim before write_row(row, _) {
     if has_stage { history.is_base(station, earlier, row.base, reading) }
   }
 
-  claim if is_next and has_stage {
-    identical(@last, some(reading)) and identical(@history.all, earlier + [reading])
-  }
+  claim if is_next and has_stage { identical(@history.all, earlier + [reading]) }
 
   // A rate comes from this reading and its base, which are at most the gap limit apart, and at
   // least half of any window.
@@ -170,21 +163,25 @@ pub fn Record.add(edit self, limbs: Limbs, reading: Reading, horizon: Moment) ->
   }
 
   if @refusal(reading, horizon) is some(refusal) { fail refusal }
-  @last_time = reading.time
+  @last_row_time = reading.time
 
   // A missing row only takes up its time. So the next reading is judged against the last one that
   // has a stage, and follows a gap if that's too far back.
-  if @station.is_missing(reading) {
+  if @history.station.is_missing(reading) {
     missing = Row { reading, outcome: :no_flow(:missing) }
-    write_row(missing, @station)
+    write_row(missing, @history.station)
     return missing
   }
 
-  steady = if @station.covers(reading.stage) { ask(limbs, reading.stage) } else { none }
+  steady = if @history.station.covers(reading.stage) { ask(limbs, reading.stage) } else { none }
   base = @history.add(reading)
-  row = Row { reading, base: base.reading(), outcome: @station.convert(base, reading, steady) }
-  @last = reading
-  write_row(row, @station)
+  row = Row {
+    reading,
+    base: base.reading(),
+    outcome: @history.station.convert(base, reading, steady),
+  }
+
+  write_row(row, @history.station)
   row
 }
 

@@ -49,7 +49,7 @@ test "a model that keeps failing costs one flow, and not the next reading's rate
   _ = record.add(limbs, at(0, 3.0), horizon)
   _ = record.add(limbs, at(30, 5.0), horizon)
   expect Stdout.out
-    == columns.header(record.station)
+    == columns.header(record.history.station)
       + "1970-01-01T00:00:00Z,3,,,,,,no_flow,model_failed\n"
       + "1970-01-01T00:30:00Z,5,100.000,rising,2.0000,50.000,4.0000,corrected,\n"
 }
