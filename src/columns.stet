@@ -23,9 +23,9 @@ pub fn line(station: Station, row: Row) -> Text {
     :no_flow(why) => ",,,,,no_flow,{why.name}"
   }
 
-  stage = if row.outcome is :no_flow(:missing) { "" } else { "{row.reading.stage}" }
+  stage = if row.stage is some(meters) { "{meters}" } else { "" }
   last_column = if station.window is none { "" } else { ",{rate_from(row)}" }
-  "{time.Timestamp.of(row.reading.time)},{stage},{rest}{last_column}\n"
+  "{time.Timestamp.of(row.time)},{stage},{rest}{last_column}\n"
 }
 
 // A reading that the model failed on may have a base, but its row has no rate.

@@ -36,11 +36,11 @@ fn shows_flow(field: Str, flow: F64) -> Bool {
 type Finite = F64 where it.is_finite()
 type Amount = Finite where it >= 0.0
 
-const noon = Reading { time: Moment.epoch() + 12h, stage: 2.0 }
+const noon = Moment.epoch() + 12h
 
 test "a row's time and stage aren't rounded" (hours: u16, micros: u32, stage: Finite) {
   at = Moment.epoch() + hours * 24h + micros * 1us
-  fields = fields_of(Row { reading: Reading { time: at, stage }, outcome: :no_flow(:out_of_range) })
+  fields = fields_of(Row { time: at, stage, outcome: :no_flow(:out_of_range) })
   expect time.parse(fields["time"]) == at and fields["stage"].to_float() == stage
   expect fields["flow"] == "" and fields["steady_flow"] == ""
 }
@@ -52,7 +52,7 @@ test "a corrected row shows its own numbers, of any size" (
   factor: Amount,
 ) {
   outcome: Outcome = :corrected(flow, Correction { steady_flow, rate, factor })
-  fields = fields_of(Row { reading: noon, outcome })
+  fields = fields_of(Row { time: noon, stage: 2.0, outcome })
   expect shows_flow(fields["flow"], flow) and shows_flow(fields["steady_flow"], steady_flow)
   expect shows(fields["rate"], rate, 0.000051) and shows(fields["correction"], factor, 0.000051)
   expect (fields["limb"] == "rising") == (rate > 0.0)
@@ -61,14 +61,14 @@ test "a corrected row shows its own numbers, of any size" (
 }
 
 test "a rate whose last place is finer than a float's is rounded correctly" {
-  fields = fields_of(Row { reading: noon, outcome: :too_fast(1.0, -522734953502.39624) })
+  fields = fields_of(Row { time: noon, stage: 2.0, outcome: :too_fast(1.0, -522734953502.39624) })
   expect fields["rate"] == "-522734953502.3962"
   expect shows(fields["rate"], -522734953502.39624, 0.000051)
   expect not shows("-522734953502.3963", -522734953502.39624, 0.000051)
 }
 
 test "a row after a gap shows the steady flow, of any size, and no rate" (flow: Amount) {
-  fields = fields_of(Row { reading: noon, outcome: :uncorrected(flow, :after_gap) })
+  fields = fields_of(Row { time: noon, stage: 2.0, outcome: :uncorrected(flow, :after_gap) })
   expect shows_flow(fields["flow"], flow) and fields["steady_flow"] == fields["flow"]
   expect fields["rate"] == "" and fields["limb"] == "" and fields["correction"] == ""
   expect fields["status"] == "uncorrected" and fields["reason"] == "after_gap"
@@ -76,7 +76,7 @@ test "a row after a gap shows the steady flow, of any size, and no rate" (flow: 
 
 test "a base's time is written like a row's own" (hours: u16, micros: u32) {
   base = Reading { time: Moment.epoch() + hours * 24h + micros * 1us, stage: 2.0 }
-  own = fields_of(Row { reading: base, outcome: :no_flow(:out_of_range) })
-  row = Row { reading: noon, base, outcome: :in_level_band(1.0, 0.0) }
+  own = fields_of(Row { time: base.time, stage: base.stage, outcome: :no_flow(:out_of_range) })
+  row = Row { time: noon, stage: 2.0, base, outcome: :in_level_band(1.0, 0.0) }
   expect fields_of(row, window: 15m)["rate_from"] == own["time"]
 }

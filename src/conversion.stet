@@ -1,6 +1,6 @@
 // Turns a reading into a row of the record. Nothing here uses a port.
 import ./model { StageRange, Steady }
-import ./reading { Reading }
+import ./reading { Entry, Reading }
 
 pub type Window = Duration where it > 0s, "has to be more than 0"
 
@@ -14,8 +14,8 @@ pub data Station {
   missing: F64? = none,  // The logger's code for a sensor that gave no answer.
 } where if window is some(span) { span <= gap_limit }
 
-// Any rate in the outcome comes from `base` and `reading`.
-pub data Row { reading: Reading, base: Reading? = none, outcome: Outcome }
+// A missing row has no stage. Any rate in the outcome comes from this row and `base`.
+pub data Row { time: Moment, stage: F64?, base: Reading? = none, outcome: Outcome }
 
 // The earlier reading that a rate comes from, or why there isn't one.
 pub type Base = found(Reading) | lacking(NoBase)
@@ -34,11 +34,12 @@ pub data Correction { steady_flow: F64, rate: F64, factor: F64 }
 
 pub type NoFlow = missing | out_of_range | model_failed
 
-// A missing reading has a time, but what's in place of its stage isn't one.
-pub fn Station.is_missing(self, reading: Reading) -> Bool {
-  claim result == is_code(self, reading.stage)
+// Returns none if the entry has the missing-value code in place of a stage.
+pub fn Station.reading_in(self, entry: Entry) -> Reading? {
+  claim (result is none) == is_code(self, entry.value)
 
-  @missing is some(code) and reading.stage == code
+  if @missing is some(code) and entry.value == code { return none }
+  Reading { time: entry.time, stage: entry.value }
 }
 
 pub spec fn is_code(station: Station, number: F64) -> Bool { station.missing == some(number) }
@@ -50,6 +51,10 @@ pub fn Base.reading(self) -> Reading? {
     :found(reading) => reading
     :lacking(_) => none
   }
+}
+
+pub spec fn is_row_of(row: Row, reading: Reading) -> Bool {
+  row.time == reading.time and identical(row.stage, some(reading.stage))
 }
 
 pub spec fn flow_of(outcome: Outcome) -> F64? {

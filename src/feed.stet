@@ -1,7 +1,7 @@
 // The feed's loop, which gives each line its row or its report.
 import io
 import system
-import ./conversion { Row, Station, is_code }
+import ./conversion { Row, Station, is_code, is_row_of }
 import ./failure { Failure }
 import ./lines { Lines }
 import ./model { Limbs, Model }
@@ -32,10 +32,10 @@ pub fn convert_feed(
   // ROWS. Each is for the line that has just been read, which was ended, and is later than every
   // row before it. No reading is passed over, so one that's later than the last row, and not from
   // the future, has its own row before the next line is read.
-  claim before record.write_row(row, _) { is_for_last_line(row, max_ahead) }
+  claim before record.write_row(row, _) { is_for_last_line(station, row, max_ahead) }
   claim before record.write_row { last next_line returned some(line) and line.is_ended }
   claim before record.write_row(row, _) {
-    every record.write_row(earlier, _) returned _ { earlier.reading.time < row.reading.time }
+    every record.write_row(earlier, _) returned _ { earlier.time < row.time }
   }
 
   claim before next_line { is_up_to_date(max_ahead) }
@@ -45,7 +45,9 @@ pub fn convert_feed(
   // comes from one or spans a gap.
   claim before Record.add(record) { is_in_step(station, record) }
   claim before record.write_row(row, _) {
-    if is_code(station, row.reading.stage) { conversion.flow_of(row.outcome) is none }
+    if conversion.flow_of(row.outcome) is not none {
+      row.stage is some(stage) and not is_code(station, stage)
+    }
   }
 
   claim before record.write_row(row, _) { has_true_rate(station, row) }
@@ -91,8 +93,8 @@ fn convert_line(edit record: Record, limbs: Limbs, line: Line, horizon: Moment) 
     (result is none) == (reading.parse(line) returns none or has_sound_row())
   }
 
-  parsed = reading.parse(line) catch bad { return "left out: {bad.message}" }
-  row = record.add(limbs, try parsed, horizon) catch Refusal(refusal) {
+  entry = reading.parse(line) catch bad { return "left out: {bad.message}" }
+  row = record.add(limbs, try entry, horizon) catch Refusal(refusal) {
     return "left out: {refusal.message}"
   }
 
@@ -104,22 +106,24 @@ spec fn has_sound_row() -> Bool {
   any record.write_row(row, _) returned _ { row.outcome is not :no_flow(:model_failed) }
 }
 
-// The row is for the reading on the line that was read last, and isn't from the future.
-spec fn is_for_last_line(row: Row, max_ahead: Lead) -> Bool {
+// The row is for the line that was read last, and isn't from the future. It has that line's stage,
+// or none if the line has the code.
+spec fn is_for_last_line(station: Station, row: Row, max_ahead: Lead) -> Bool {
   last next_line returned some(line)
-    and reading.parse(line) returns some(parsed)
-    and identical(row.reading, parsed)
+    and reading.parse(line) returns some(entry)
+    and row.time == entry.time
+    and identical(row.stage, if is_code(station, entry.value) { none } else { some(entry.value) })
     and last Clock.now returned now
-    and parsed.time <= now + max_ahead
+    and entry.time <= now + max_ahead
 }
 
-// The reading on the line that was read last, if it has one, needs nothing more: the record has
+// The entry on the line that was read last, if it has one, needs nothing more: the record has
 // reached its time, or it's too far ahead of the clock as it stood once that line had arrived.
 spec fn is_up_to_date(max_ahead: Lead) -> Bool {
-  if last next_line returned some(line) and reading.parse(line) returns some(parsed) {
-    (last record.write_row(row, _) returned _ and parsed.time <= row.reading.time)
+  if last next_line returned some(line) and reading.parse(line) returns some(entry) {
+    (last record.write_row(row, _) returned _ and entry.time <= row.time)
       or (last Clock.now returned now
-        and parsed.time > now + max_ahead
+        and entry.time > now + max_ahead
         and after next_line returned _ { Clock.now called })
   }
 }
@@ -129,15 +133,15 @@ spec fn is_in_step(station: Station, record: Record) -> Bool {
   identical(record.history.station, station)
     and is_last_time_written(record.last_row_time)
     and is_last_stage_written(station, record.history.all.last())
-    and is_every_stage_written(station, record.history.all)
+    and is_every_stage_written(record.history.all)
 }
 
 // `latest` is the time of the last row, and no row is later. It's none if there's no row.
 spec fn is_last_time_written(latest: Moment?) -> Bool {
   match latest {
     some(time) => last record.write_row(row, _) returned _
-      and row.reading.time == time
-      and every record.write_row(earlier, _) returned _ { earlier.reading.time <= time }
+      and row.time == time
+      and every record.write_row(earlier, _) returned _ { earlier.time <= time }
     none => record.write_row never called
   }
 }
@@ -145,21 +149,21 @@ spec fn is_last_time_written(latest: Moment?) -> Bool {
 // `latest` is from the last row that has a stage, or is none if there's no such row.
 spec fn is_last_stage_written(station: Station, latest: Reading?) -> Bool {
   (every record.write_row(row, _) returned _ {
-    is_code(station, row.reading.stage) or (latest is some(kept) and row.reading.time <= kept.time)
+    row.stage is none or (latest is some(kept) and row.time <= kept.time)
   })
     and if latest is some(kept) {
       not is_code(station, kept.stage)
-        and any record.write_row(row, _) returned _ { identical(kept, row.reading) }
+        and any record.write_row(row, _) returned _ { is_row_of(row, kept) }
     }
 }
 
 // `readings` are from all the rows that have been written with a stage, and from nothing else.
-spec fn is_every_stage_written(station: Station, readings: [Reading]) -> Bool {
+spec fn is_every_stage_written(readings: [Reading]) -> Bool {
   (every record.write_row(row, _) returned _ {
-    is_code(station, row.reading.stage) or any kept in readings { identical(kept, row.reading) }
+    row.stage is none or any kept in readings { is_row_of(row, kept) }
   })
     and every kept in readings {
-      any record.write_row(row, _) returned _ { identical(kept, row.reading) }
+      any record.write_row(row, _) returned _ { is_row_of(row, kept) }
     }
 }
 
@@ -168,10 +172,11 @@ spec fn is_every_stage_written(station: Station, readings: [Reading]) -> Bool {
 spec fn has_true_rate(station: Station, row: Row) -> Bool {
   if conversion.rate_of(row.outcome) is some(rate) {
     row.base is some(base)
-      and (any record.write_row(earlier, _) returned _ { identical(base, earlier.reading) })
-      and identical(rate, conversion.meters_an_hour(base, row.reading))
+      and row.stage is some(stage)
+      and (any record.write_row(earlier, _) returned _ { is_row_of(earlier, base) })
+      and identical(rate, conversion.meters_an_hour(base, Reading { time: row.time, stage }))
       and not is_code(station, base.stage)
-      and not is_code(station, row.reading.stage)
-      and row.reading.time - base.time <= station.gap_limit
+      and not is_code(station, stage)
+      and row.time - base.time <= station.gap_limit
   }
 }

@@ -3,7 +3,10 @@ import time
 
 const max_line_bytes = 4096
 
-// `stage` is in meters.
+// What a line of the feed says. `value` is a stage, or the logger's missing-value code.
+pub data Entry { time: Moment, value: F64 }
+
+// `stage` is in meters, and is never the missing-value code.
 pub data Reading { time: Moment, stage: F64 }
 
 // `text` is without its ending or a byte-order mark. If it has a flaw, it may be just the line's
@@ -44,7 +47,7 @@ pub fn flaw_of(text: [u8]) -> BadLine? {
 }
 
 // Returns none for a line that isn't meant as a reading: a blank one, a comment or the header.
-pub fn parse(line: Line) -> Reading? {
+pub fn parse(line: Line) -> Entry? {
   claim never panics
 
   // What a logger may have meant as two lines is always reported, so neither can hide the other.
@@ -62,15 +65,15 @@ pub fn parse(line: Line) -> Reading? {
   claim (fails BadLine.not_ended)
     == (not line.is_ended and not is_remark(line.text) and not is_flawed(line.text))
 
-  // A time, a comma, a number and an ending always give that reading, and nothing else gives one.
+  // A time, a comma, a number and an ending always give that entry, and nothing else gives one.
   claim if not is_remark(line.text) {
     if line.is_ended
         and not is_flawed(line.text)
         and line.text.trim().cut(',') is (first, some(second))
         and not second.has(',')
         and time.parse(first.trim()) is some(moment)
-        and second.trim().to_float() is some(stage) {
-      succeeds and identical(result, some(Reading { time: moment, stage }))
+        and second.trim().to_float() is some(value) {
+      succeeds and identical(result, some(Entry { time: moment, value }))
     } else {
       fails
     }
@@ -85,8 +88,8 @@ pub fn parse(line: Line) -> Reading? {
   (time_field, some(stage_field)) = trimmed.cut(',') else fail BadLine.bad_shape
   if stage_field.has(',') { fail BadLine.bad_shape }
 
-  Reading {
+  Entry {
     time: time.parse(time_field.trim()) else fail BadLine.bad_time,
-    stage: stage_field.trim().to_float() else fail BadLine.bad_stage,
+    value: stage_field.trim().to_float() else fail BadLine.bad_stage,
   }
 }

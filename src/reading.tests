@@ -1,10 +1,9 @@
-fn parse_ended(text: [u8]) -> Reading? { parse(Line { text, is_ended: true }) }
+fn parse_ended(text: [u8]) -> Entry? { parse(Line { text, is_ended: true }) }
 
-expect parse_ended("1970-01-01T00:00:09Z,1.5")
-  == Reading { time: Moment.from_seconds(9), stage: 1.5 }
+expect parse_ended("1970-01-01T00:00:09Z,1.5") == Entry { time: Moment.from_seconds(9), value: 1.5 }
 
 expect parse_ended(" 1970-01-01T02:00:00+02:00 , -0.25 ")
-  == Reading { time: Moment.epoch(), stage: -0.25 }
+  == Entry { time: Moment.epoch(), value: -0.25 }
 
 expect parse_ended(each("", " ", "# gauge 4", "time,stage")) is none
 expect parse_ended(each("1.5", "1970-01-01T00:00:00Z,1,5")) fails :bad_shape
@@ -21,5 +20,5 @@ test "a reading reads back, whatever its size and the spaces around it" (
   moment = Moment.epoch() + (hours % 10_000_000) * 1h + micros * 1us
   gap = " ".repeat(spaces)
   expect parse_ended("{gap}{time.Timestamp.of(moment)}{gap},{gap}{stage}{gap}")
-    == Reading { time: moment, stage }
+    == Entry { time: moment, value: stage }
 }

@@ -5,7 +5,7 @@ import ./columns
 import ./conversion { Row, Station, is_code }
 import ./history { History }
 import ./model { Limbs, Model, Steady }
-import ./reading { Reading }
+import ./reading { Entry, Reading }
 
 const max_attempts = 3
 
@@ -37,30 +37,37 @@ pub fn Record.start(station: Station) -> Record {
 
 // The record only moves forward, so one reading with the wrong year would shut out all the rest.
 // `horizon` is the latest time that a reading can plausibly have.
-fn Record.refusal(self, reading: Reading, horizon: Moment) -> Refusal? {
-  if reading.time > horizon { return :in_future }
+fn Record.refusal(self, time: Moment, horizon: Moment) -> Refusal? {
+  if time > horizon { return :in_future }
   last_row_time = try @last_row_time
-  if reading.time == last_row_time { return :repeated }
-  if reading.time < last_row_time { :late } else { none }
+  if time == last_row_time { return :repeated }
+  if time < last_row_time { :late } else { none }
 }
 
-// Converts a reading and writes its row, or fails with a Refusal.
-pub fn Record.add(edit self, limbs: Limbs, reading: Reading, horizon: Moment) -> Row {
+// Writes the entry's row, or fails with a Refusal.
+pub fn Record.add(edit self, limbs: Limbs, entry: Entry, horizon: Moment) -> Row {
   spec station = old @history.station
   spec earlier = old @history.all
   spec previous = earlier.last()
   spec is_next =
-    reading.time <= horizon and (if old @last_row_time is some(time) { time < reading.time })
-  spec has_stage = not is_code(station, reading.stage)
+    entry.time <= horizon and (if old @last_row_time is some(time) { time < entry.time })
+  spec has_stage = not is_code(station, entry.value)
+  spec reading = Reading { time: entry.time, stage: entry.value }  // It only counts if `has_stage`.
 
-  // The next reading is written once, whatever the model does, and any other changes nothing.
+  // The next entry is written once, whatever the model does, and any other changes nothing.
   claim if is_next {
-    write_row.calls.size == 1 and not (fails Refusal(_)) and @last_row_time == some(reading.time)
+    write_row.calls.size == 1 and not (fails Refusal(_)) and @last_row_time == some(entry.time)
   } else {
     write_row never called and (fails Refusal(_)) and identical(self, old self)
   }
 
-  claim before write_row(row, _) { identical(row.reading, reading) }
+  claim before write_row(row, _) {
+    if has_stage {
+      conversion.is_row_of(row, reading)
+    } else {
+      row.time == entry.time and row.stage is none
+    }
+  }
 
   // A row is missing exactly when its line has the code. It doesn't wait for the model, and nothing
   // but its time can affect a later row.
@@ -162,27 +169,28 @@ pub fn Record.add(edit self, limbs: Limbs, reading: Reading, horizon: Moment) ->
     identical(stage, reading.stage) and station.range.lowest <= stage <= station.range.highest
   }
 
-  if @refusal(reading, horizon) is some(refusal) { fail refusal }
-  @last_row_time = reading.time
+  if @refusal(entry.time, horizon) is some(refusal) { fail refusal }
+  @last_row_time = entry.time
 
-  // A missing row only takes up its time. So the next reading is judged against the last one that
-  // has a stage, and follows a gap if that's too far back.
-  if @history.station.is_missing(reading) {
-    missing = Row { reading, outcome: :no_flow(:missing) }
-    write_row(missing, @history.station)
-    return missing
-  }
-
-  steady = if @history.station.covers(reading.stage) { ask(limbs, reading.stage) } else { none }
-  base = @history.add(reading)
-  row = Row {
-    reading,
-    base: base.reading(),
-    outcome: @history.station.convert(base, reading, steady),
+  // A missing row only takes up its time. So the next reading is judged against the last one in the
+  // history, and follows a gap if that's too far back.
+  row = match @history.station.reading_in(entry) {
+    some(measured) => row_for(edit @history, limbs, measured)
+    none => Row { time: entry.time, stage: none, outcome: :no_flow(:missing) }
   }
 
   write_row(row, @history.station)
   row
+}
+
+// Converts the reading, and adds it to the history.
+fn row_for(edit history: History, limbs: Limbs, reading: Reading) -> Row {
+  proved require if history.all.last() is some(previous) { previous.time < reading.time }
+
+  steady = if history.station.covers(reading.stage) { ask(limbs, reading.stage) } else { none }
+  base = history.add(reading)
+  outcome = history.station.convert(base, reading, steady)
+  Row { time: reading.time, stage: reading.stage, base: base.reading(), outcome }
 }
 
 spec fn has_given_up(stage: F64) -> Bool {

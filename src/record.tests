@@ -11,7 +11,7 @@ const rating =
 
 const horizon = Moment.epoch() + 24h * 365
 
-fn at(minute: Int, stage: F64) -> Reading { Reading { time: Moment.epoch() + minute * 1m, stage } }
+fn at(minute: Int, value: F64) -> Entry { Entry { time: Moment.epoch() + minute * 1m, value } }
 
 fn start(limbs: Limbs) -> Record {
   Record.start(Station { gap_limit: 30m, range: limbs.stage_range() })
@@ -71,7 +71,8 @@ test "a reading that the model failed on has a stage, unlike a missing one" {
   for _ in 0..3 { fail_next(:hang) }
   expect record.add(limbs, at(0, 3.0), horizon).outcome == :no_flow(:model_failed)
   expect record.add(limbs, at(10, 4.0), horizon).outcome == :no_flow(:missing)
-  expect record.add(limbs, at(30, 5.0), horizon).base == at(0, 3.0)
+  expect record.add(limbs, at(30, 5.0), horizon).base
+    == Reading { time: Moment.epoch(), stage: 3.0 }
   expect Model.steady.calls.map(call => call.args.stage) == [3.0, 3.0, 3.0, 5.0]
 }
 
