@@ -1,38 +1,104 @@
 // Writes a row of the record as CSV.
 import time
-import ./conversion { Row, Station }
+import ./conversion { Outcome, Row, Station }
+
+const usual_line_bytes = 128
+
+// The header is these names, in this order.
+type Column =
+  | time
+  | stage
+  | flow
+  | limb
+  | correction
+  | steady_flow
+  | rate
+  | status
+  | reason
+  | rate_from
+
+// What an outcome has to show. A column is empty if its value is left out.
+type Values {
+  flow: F64? = none,
+  limb: Str = "",
+  correction: F64? = none,
+  steady_flow: F64? = none,
+  rate: F64? = none,
+  status: Str,
+  reason: Str = "",
+}
 
 pub fn header(station: Station) -> Text {
-  last_column = if station.window is none { "" } else { ",rate_from" }
-  "time,stage,flow,limb,correction,steady_flow,rate,status,reason{last_column}\n"
+  join(station, (edit text, column) => text.add(column.name))
 }
 
 pub fn line(station: Station, row: Row) -> Text {
   claim never panics
 
-  rest = match row.outcome {
-    :corrected(flow, by) => {
-      correction = "{by.factor.to_fixed(4)},{flow_text(by.steady_flow)},{by.rate.to_fixed(4)}"
-      "{flow_text(flow)},{limb(by.rate)},{correction},corrected,"
-    }
-    :in_level_band(flow, rate) =>
-      "{flow_text(flow)},level,1.0000,{flow_text(flow)},{rate.to_fixed(4)},corrected,"
-    :too_fast(flow, rate) =>
-      "{flow_text(flow)},{limb(rate)},,{flow_text(flow)},{rate.to_fixed(4)},uncorrected,too_fast"
-    :uncorrected(flow, why) => "{flow_text(flow)},,,{flow_text(flow)},,uncorrected,{why.name}"
-    :no_flow(why) => ",,,,,no_flow,{why.name}"
-  }
-
-  stage = if row.stage is some(meters) { "{meters}" } else { "" }
-  last_column = if station.window is none { "" } else { ",{rate_from(row)}" }
-  "{time.Timestamp.of(row.time)},{stage},{rest}{last_column}\n"
+  values = values_of(row.outcome)
+  join(station, (edit text, column) => add_field(edit text, column, row, values))
 }
 
-// A reading that the model failed on may have a base, but its row has no rate.
-fn rate_from(row: Row) -> Text {
-  if row.outcome is :no_flow(_) { return "" }
-  base = row.base else return ""
-  "{time.Timestamp.of(base.time)}"
+// Only a station with a window has the last column. The fields are added in place, since a Text for
+// each makes a row measurably slower.
+fn join(station: Station, add: fn(edit Text, Column)) -> Text {
+  var text = ""
+  text.reserve(usual_line_bytes)
+  for i, column in Column.all {
+    if column is :rate_from and station.window is none { continue }
+    if i > 0 { text.push(',') }
+    add(edit text, column)
+  }
+
+  text.push('\n')
+  text
+}
+
+fn values_of(outcome: Outcome) -> Values {
+  match outcome {
+    :corrected(flow, by) => Values {
+      flow,
+      limb: limb(by.rate),
+      correction: by.factor,
+      steady_flow: by.steady_flow,
+      rate: by.rate,
+      status: "corrected",
+    }
+    :in_level_band(flow, rate) => Values {
+      flow,
+      limb: "level",
+      correction: 1.0,
+      steady_flow: flow,
+      rate,
+      status: "corrected",
+    }
+    :too_fast(flow, rate) => Values { ..uncorrected(flow, "too_fast"), limb: limb(rate), rate }
+    :uncorrected(flow, why) => uncorrected(flow, why.name)
+    :no_flow(why) => Values { status: "no_flow", reason: why.name }
+  }
+}
+
+fn uncorrected(flow: F64, reason: Str) -> Values {
+  Values { flow, steady_flow: flow, status: "uncorrected", reason }
+}
+
+fn add_field(edit text: Text, column: Column, row: Row, values: Values) {
+  match column {
+    :time => text.add("{time.Timestamp.of(row.time)}")
+    :stage => if row.stage is some(stage) { text.add("{stage}") }
+    :flow => if values.flow is some(flow) { text.add(flow_text(flow)) }
+    :limb => text.add(values.limb)
+    :correction => if values.correction is some(factor) { text.add(factor.to_fixed(4)) }
+    :steady_flow => if values.steady_flow is some(flow) { text.add(flow_text(flow)) }
+    :rate => if values.rate is some(rate) { text.add(rate.to_fixed(4)) }
+    :status => text.add(values.status)
+    :reason => text.add(values.reason)
+
+    // A reading that the model failed on may have a base, but its row has no rate.
+    :rate_from => if values.rate is not none and row.base is some(base) {
+      text.add("{time.Timestamp.of(base.time)}")
+    }
+  }
 }
 
 // The float -0 isn't below 0, but it would print with a sign.
