@@ -3,10 +3,10 @@ import io
 import system
 import ./conversion { Row, Station, is_code, is_row_of }
 import ./failure { Failure }
-import ./lines { Lines }
+import ./lines { Line, Lines }
 import ./model { Limbs, Model }
 import ./options { Lead }
-import ./reading { Line, Reading }
+import ./reading { Reading }
 import ./record { Record, Refusal }
 
 // Returns whether every line was converted. A bad line doesn't stop the ones after it.
@@ -33,7 +33,7 @@ pub fn convert_feed(
   // row before it. No reading is passed over, so one that's later than the last row, and not from
   // the future, has its own row before the next line is read.
   claim before record.write_row(row, _) { is_for_last_line(station, row, max_ahead) }
-  claim before record.write_row { last next_line returned some(line) and line.is_ended }
+  claim before record.write_row { last next_line returned some(line) and line.status is :ended }
   claim before record.write_row(row, _) {
     every record.write_row(earlier, _) returned _ { earlier.time < row.time }
   }
@@ -93,7 +93,13 @@ fn convert_line(edit record: Record, limbs: Limbs, line: Line, horizon: Moment) 
     (result is none) == (reading.parse(line) returns none or has_sound_row())
   }
 
-  entry = reading.parse(line) catch bad { return "left out: {bad.message}" }
+  entry = reading.parse(line) catch e {
+    return match e {
+      lines.Fault(fault) => "left out: {fault.message}"
+      reading.BadEntry(bad) => "left out: {bad.message}"
+    }
+  }
+
   row = record.add(limbs, try entry, horizon) catch Refusal(refusal) {
     return "left out: {refusal.message}"
   }

@@ -1,4 +1,4 @@
-fn parse_ended(text: [u8]) -> Entry? { parse(Line { text, is_ended: true }) }
+fn parse_ended(text: [u8]) -> Entry? { parse(Line(text, has_lf: true)) }
 
 expect parse_ended("1970-01-01T00:00:09Z,1.5") == Entry { time: Moment.from_seconds(9), value: 1.5 }
 
