@@ -37,6 +37,9 @@ pub type NoFlow = missing | out_of_range | model_failed
 // Returns none if the entry has the missing-value code in place of a stage.
 pub fn Station.reading_in(self, entry: Entry) -> Reading? {
   claim (result is none) == is_code(self, entry.value)
+  claim if result is some(reading) {
+    reading.time == entry.time and identical(reading.stage, entry.value)
+  }
 
   if @missing is some(code) and entry.value == code { return none }
   Reading { time: entry.time, stage: entry.value }

@@ -61,8 +61,11 @@ pub fn convert_feed(
 
   var lines = Lines(input), record = Record.start(station), line_number = 0, is_complete = true
   while next_line(edit lines) is some(line) {
-    invariant is_in_step(station, record) and is_up_to_date(max_ahead)
+    invariant is_in_step(station, record)
+    invariant is_up_to_date(max_ahead)
 
+    proof unfold convert_line
+    proof unfold Record.add
     line_number += 1
     if convert_line(edit record, limbs, line, Clock.now() + max_ahead) is some(problem) {
       text = line.text.utf8_lossy()

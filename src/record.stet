@@ -69,6 +69,11 @@ pub fn Record.add(edit self, limbs: Limbs, entry: Entry, horizon: Moment) -> Row
     }
   }
 
+  // It returns the row that it wrote.
+  claim if succeeds {
+    write_row returned _ and every write_row(row, _) returned _ { identical(row, result) }
+  }
+
   // A row is missing exactly when its line has the code. It doesn't wait for the model, and nothing
   // but its time can affect a later row.
   claim before write_row(row, _) { (row.outcome is :no_flow(:missing)) == not has_stage }
@@ -186,6 +191,9 @@ pub fn Record.add(edit self, limbs: Limbs, entry: Entry, horizon: Moment) -> Row
 // Converts the reading, and adds it to the history.
 fn row_for(edit history: History, limbs: Limbs, reading: Reading) -> Row {
   proved require if history.all.last() is some(previous) { previous.time < reading.time }
+  claim conversion.is_row_of(result, reading)
+  claim identical(history.all, old history.all + [reading])
+  claim identical(history.station, old history.station)
 
   steady = if history.station.covers(reading.stage) { ask(limbs, reading.stage) } else { none }
   base = history.add(reading)
